@@ -1,0 +1,36 @@
+// Says which slot of which wheel a timer waits in.
+//
+// A tick is read as a number of several digits, with one wheel for each digit and one slot for each
+// value of that digit. A timer waits in the wheel of the highest digit in which its due tick
+// differs from the clock. There are enough wheels for every tick, so no deadline is too distant.
+//
+// Slots are numbered through all the wheels, starting with the finest. No timer is due before the
+// clock, so a slot with a lower number always comes due sooner.
+
+pub const digit_bits = 12
+pub const slots_per_wheel = 1 << digit_bits
+
+// A tick has 63 bits, so the coarsest wheel only has the slots for the bits that are left over.
+const tick_bits = 63
+const full_wheels = tick_bits / digit_bits
+pub const slot_count = full_wheels * slots_per_wheel + (1 << (tick_bits % digit_bits))
+
+pub type Tick = Int where it >= 0
+pub type Slot = Int where 0 <= it < slot_count
+
+// Returns the slot for a timer that's due at `due`, while the clock reads `now`.
+pub fn slot_for(due: Tick, now: Tick) -> Slot {
+  wheel = (u64((due ^ now) | 1).bit_width() - 1) / digit_bits
+  digit = (due >> (wheel * digit_bits)) & (slots_per_wheel - 1)
+  wheel * slots_per_wheel + digit
+}
+
+// Returns the first of the ticks that a slot stands for, while the clock reads `now`.
+pub fn start_of(slot: Slot, now: Tick) -> Tick {
+  shift = (slot / slots_per_wheel) * digit_bits
+  higher_digits = (now >> shift) & ~(slots_per_wheel - 1)
+  (higher_digits | (slot % slots_per_wheel)) << shift
+}
+
+// A slot of the finest wheel stands for one tick, so its timers fire instead of cascading.
+pub fn is_finest(slot: Slot) -> Bool { slot < slots_per_wheel }
