@@ -1,0 +1,58 @@
+import ./slots { digit_bits }
+
+// Fires all that's due by `until`, and lists each event after the tick that it fired on.
+fn fire_all<T: Owned>(edit wheel: Wheel<T>, until: Int) -> List<(Int, T)> {
+  var fired = List<(Int, T)>()
+  while wheel.fire_next(until) is some(event) { fired.push((wheel.now, event)) }
+  fired
+}
+
+test "timers fire in the order of their ticks, and only once" {
+  var wheel = Wheel<Text>.new(3)
+  wheel.schedule_at(31_536_000, "apples")
+  wheel.schedule_at(60, "hen")
+  wheel.schedule_at(86_400, "wheat")
+  expect fire_all(edit wheel, 100_000) == [(60, "hen"), (86_400, "wheat")]
+  expect wheel.now == 100_000 and wheel.size == 1
+  expect fire_all(edit wheel, Int.max_value()) == [(31_536_000, "apples")]
+  expect wheel.size == 0
+}
+
+test "a timer beside the edge of any wheel is neither early nor late" {
+  due = (1 << each(2..63)) + each(-1, 0, 1)
+  var wheel = Wheel<Int>.new(1, now: each(0, 1, due - 1))
+  wheel.schedule_at(due, 7)
+  expect fire_all(edit wheel, due - 1).is_empty()
+  expect fire_all(edit wheel, due) == [(due, 7)]
+}
+
+test "the last tick can be reached, and nothing beyond it" {
+  var wheel = Wheel<Int>.new(2, now: 1)
+  expect wheel.schedule_after(Int.max_value(), 1) fails :beyond_last_tick
+  wheel.schedule_after(Int.max_value() - 1, 2)
+  expect fire_all(edit wheel, Int.max_value()) == [(Int.max_value(), 2)]
+}
+
+test "the current tick can be scheduled, and the past can't" {
+  var wheel = Wheel<Int>.new(2, now: 50)
+  expect wheel.schedule_at(each(49, -1, Int.min_value()), 1) fails :in_the_past
+  expect wheel.schedule_after(each(-1, Int.min_value()), 1) fails :in_the_past
+  wheel.schedule_after(0, 2)
+  expect fire_all(edit wheel, 60) == [(50, 2)]
+}
+
+test "the clock never goes back" {
+  var wheel = Wheel<Int>.new(1, now: 50)
+  wheel.schedule_at(50, 1)
+  expect wheel.fire_next(each(49, -1)) is none
+  expect wheel.now == 50 and wheel.size == 1
+}
+
+test "a full wheel refuses a timer and keeps the ones that it has" {
+  capacity = each(0, 1, 5)
+  var wheel = Wheel<Int>.new(capacity)
+  for n in 0..capacity { wheel.schedule_at(n << digit_bits, n) }
+  expect wheel.is_full() and wheel.capacity() == capacity
+  expect wheel.schedule_at(1, 99) fails :full
+  expect fire_all(edit wheel, 1 << 40) == List.filled_by(capacity, n => (n << digit_bits, n))
+}
