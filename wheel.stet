@@ -16,6 +16,12 @@ pub type Capacity = Int where 0 <= it <= 0xffff_ffff
 
 const no_record: u32 = 0xffff_ffff
 
+// Names one timer. Once that has fired or been cancelled, the handle finds nothing, for good.
+// Nothing ties a handle to its wheel, so use it only with the one that it came from.
+pub type Handle { index: u32, serial: Int }
+
+Handle is Equal
+
 // Why a timer wasn't scheduled.
 pub type Refusal = full | in_the_past | beyond_last_tick
 
@@ -31,7 +37,7 @@ Refusal is Shown {
 
 // A record with an event is a waiting timer, and is in the list of `slot_for(due, now)`. One with
 // none is in the free list, which only uses `next`.
-type Record<T: Owned> { due: Tick, next: u32, previous: u32, event: T? }
+type Record<T: Owned> { due: Tick, serial: Int, next: u32, previous: u32, event: T? }
 
 pub type Wheel<T: Owned> {
   pub readonly now: Tick,
@@ -39,6 +45,9 @@ pub type Wheel<T: Owned> {
   pub readonly size: Size,
   records: List<Record<T>>,
   first_free: u32,
+  // Each timer gets the next serial number. A 32-bit count in each record would be smaller, but a
+  // busy record could use one up in a minute. This lasts for 292 years at a timer every nanosecond.
+  last_serial: Int,
   // The first record of each slot's list.
   heads: List<u32>,
   // This has every slot that holds a timer. A slot that's been emptied stays in it until the clock
@@ -50,7 +59,7 @@ pub type Wheel<T: Owned> {
 pub fn Wheel.new(capacity: Capacity, now: Tick = 0) -> Wheel<T> {
   records = List.filled_by(capacity, index => {
     next = if index + 1 < capacity { u32(index + 1) } else { no_record }
-    Record<T> { due: 0, next, previous: no_record, event: none }
+    Record<T> { due: 0, serial: 0, next, previous: no_record, event: none }
   })
 
   Wheel {
@@ -58,6 +67,7 @@ pub fn Wheel.new(capacity: Capacity, now: Tick = 0) -> Wheel<T> {
     size: 0,
     records,
     first_free: if capacity > 0 { 0 } else { no_record },
+    last_serial: 0,
     heads: List.filled(slot_count, no_record),
     used_slots: SlotSet.new(),
   }
@@ -68,23 +78,38 @@ pub fn Wheel.capacity(self) -> Size { @records.size }
 pub fn Wheel.is_full(self) -> Bool { @first_free == no_record }
 
 // Schedules an event for the tick `due`, which may be the current one.
-pub fn Wheel.schedule_at(edit self, due: Int, take event: T) fails Refusal {
+pub fn Wheel.schedule_at(edit self, due: Int, take event: T) -> ignorable Handle fails Refusal {
   if due < @now { fail :in_the_past }
   if @is_full() { fail :full }
 
+  @last_serial += 1
   index = @first_free
   edit record = @records[index]
   @first_free = record.next
   record.due = due
+  record.serial = @last_serial
   record.event = event
   @size += 1
   @link(index)
+  Handle { index, serial: @last_serial }
 }
 
 // Schedules an event for `delay` ticks from now.
-pub fn Wheel.schedule_after(edit self, delay: Int, take event: T) fails Refusal {
+pub fn Wheel.schedule_after(edit self, delay: Int, take event: T) -> ignorable Handle
+    fails Refusal {
   due = @now.checked_add(delay) else fail :beyond_last_tick
   @schedule_at(due, event)
+}
+
+// Returns the tick that a timer is due on, or none if it has fired or been cancelled.
+pub fn Wheel.due_tick(self, handle: Handle) -> Tick? {
+  record = try @records.get(handle.index)
+  if record.serial == handle.serial and record.event is not none { record.due } else { none }
+}
+
+// Cancels a timer and returns its event, or returns none if it has fired or been cancelled.
+pub fn Wheel.cancel(edit self, handle: Handle) -> ignorable T? {
+  if @due_tick(handle) is none { none } else { @remove(handle.index) }
 }
 
 // Fires the earliest timer that's due by `until`: moves the clock to its due tick, and returns its

@@ -56,3 +56,38 @@ test "a full wheel refuses a timer and keeps the ones that it has" {
   expect wheel.schedule_at(1, 99) fails :full
   expect fire_all(edit wheel, 1 << 40) == List.filled_by(capacity, n => (n << digit_bits, n))
 }
+
+test "any of a slot's timers can be cancelled without disturbing the others" {
+  due = each(5, 1 << 20)
+  (first, second) = (each(0..4), each(0..4))
+  var wheel = Wheel<Int>.new(4)
+  handles = List.filled_by(4, n => wheel.schedule_at(due, n))
+  expect wheel.cancel(handles[first]) == first
+  expect wheel.cancel(handles[second]) == if second == first { none } else { some(second) }
+
+  others = [0, 1, 2, 3].filter(n => n != first and n != second)
+  expect fire_all(edit wheel, due).sorted() == others.map(n => (due, n))
+}
+
+test "a timer can be cancelled at any stage of its cascade" {
+  due = 0x0123_4567_89ab_cdef
+  var wheel = Wheel<Int>.new(1)
+  handle = wheel.schedule_at(due, 1)
+  expect wheel.fire_next(due - (1 << each(0..57))) is none
+  expect wheel.due_tick(handle) == due and wheel.cancel(handle) == 1
+  expect fire_all(edit wheel, Int.max_value()).is_empty()
+}
+
+test "an old handle can't cancel the timer that reuses its record" {
+  var wheel = Wheel<Text>.new(1)
+  wheat = wheel.schedule_at(10, "wheat")
+  ended = if each(true, false) { wheel.cancel(wheat) } else { wheel.fire_next(10) }
+  expect ended == "wheat"
+
+  // The second of these is where a 32-bit number would come round to wheat's again.
+  wheel.last_serial += each(0, (1 << 32) - 1)
+  barley = wheel.schedule_at(10, "barley")
+  expect barley.index == wheat.index and barley != wheat
+  expect wheel.due_tick(wheat) is none and wheel.cancel(wheat) is none
+  expect fire_all(edit wheel, 10) == [(10, "barley")]
+}
