@@ -112,6 +112,14 @@ pub fn Wheel.cancel(edit self, handle: Handle) -> ignorable T? {
   if @due_tick(handle) is none { none } else { @remove(handle.index) }
 }
 
+// Moves the clock to `until`, and calls `fire` with each event that comes due on the way. It's lent
+// the wheel, whose clock reads the event's due tick, and may schedule and cancel timers. If it
+// fails, the clock stops at that tick and the other timers go on waiting.
+pub fn Wheel.advance_to<T: Owned, E>(edit self, until: Int, fire: fn(edit Wheel<T>, take T) fails E)
+    fails E {
+  while @fire_next(until) is some(event) { fire(edit self, event) }
+}
+
 // Fires the earliest timer that's due by `until`: moves the clock to its due tick, and returns its
 // event. If there's none, it moves the clock to `until` and returns none. The clock never goes
 // back.

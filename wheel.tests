@@ -91,3 +91,47 @@ test "an old handle can't cancel the timer that reuses its record" {
   expect wheel.due_tick(wheat) is none and wheel.cancel(wheat) is none
   expect fire_all(edit wheel, 10) == [(10, "barley")]
 }
+
+test "a timer that's added during a firing fires in the same advance, even on the same tick" {
+  var wheel = Wheel<Int>.new(1), fired = List<(Int, Int)>()
+  delays = [0, 0, 1, 100_000, 0, 100_000]
+  wheel.schedule_at(5, 0)
+  wheel.advance_to(200_000, (edit timers, n) => {
+    fired.push((timers.now, n))
+    timers.schedule_after(delays[n], n + 1)  // The wheel has room, since n has left it.
+  })
+
+  expect fired == [(5, 0), (5, 1), (5, 2), (6, 3), (100_006, 4), (100_006, 5)]
+  expect wheel.now == 200_000 and wheel.size == 1
+}
+
+test "the first timer to fire can cancel the rest of its tick, but not itself" {
+  var wheel = Wheel<Int>.new(20), fired = 0
+  handles = List.filled_by(20, n => wheel.schedule_at(100_000, n))
+  wheel.advance_to(100_000, (edit timers, event) => {
+    fired += 1
+    for n, handle in handles {
+      expect timers.cancel(handle) == if n == event { none } else { some(n) }
+    }
+  })
+
+  expect fired == 1
+}
+
+test "a firing can itself advance the clock, past where it was going" {
+  var wheel = Wheel<Int>.new(3), inner = List<(Int, Int)>()
+  for due in [10, 20, 40] { wheel.schedule_at(due, due) }
+  wheel.advance_to(25, (edit timers, _) => inner.append(fire_all(edit timers, 30)))
+  expect inner == [(20, 20)] and wheel.now == 30
+  expect fire_all(edit wheel, 50) == [(40, 40)]
+}
+
+data Storm {}
+
+test "a firing that fails loses no other timer" {
+  var wheel = Wheel<Int>.new(3)
+  for due in [10, 10, 20] { wheel.schedule_at(due, due) }
+  expect wheel.advance_to(30, (edit _, _) => { fail Storm {} }) fails Storm {}
+  expect wheel.now == 10
+  expect fire_all(edit wheel, 30) == [(10, 10), (20, 20)]
+}
