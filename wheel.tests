@@ -135,3 +135,11 @@ test "a firing that fails loses no other timer" {
   expect wheel.now == 10
   expect fire_all(edit wheel, 30) == [(10, 10), (20, 20)]
 }
+
+test "a refusal says why" {
+  expect Refusal.all.map(refusal => "{refusal}") == [
+    "the timing wheel is at its capacity",
+    "the timer's due tick has already passed",
+    "the timer's due tick is too large for an Int",
+  ]
+}
