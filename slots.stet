@@ -34,3 +34,22 @@ pub fn start_of(slot: Slot, now: Tick) -> Tick {
 
 // A slot of the finest wheel stands for one tick, so its timers fire instead of cascading.
 pub fn is_finest(slot: Slot) -> Bool { slot < slots_per_wheel }
+
+// Following one list through a large array waits for memory at every record. So a coarse slot has
+// several lists, its lanes, which a cascade follows side by side. A slot of the finest wheel has
+// one, since its records are usually in the cache already.
+const lane_bits = 4
+pub const lane_count = 1 << lane_bits
+pub const list_count = slots_per_wheel + (slot_count - slots_per_wheel) * lane_count
+
+// Returns the number of a slot's first list. Its other lanes come straight after it.
+pub fn first_list(slot: Slot) -> Size {
+  if is_finest(slot) { slot } else { slots_per_wheel + (slot - slots_per_wheel) * lane_count }
+}
+
+// Returns the list of a slot that the record at `index` goes in. The index is hashed, so that the
+// lanes stay even if, say, every fourth record is a hen's.
+pub fn list_for(slot: Slot, index: u32) -> Size {
+  lane = if is_finest(slot) { 0 } else { Int((index *% 0x9e37_79b9) >> (32 - lane_bits)) }
+  first_list(slot) + lane
+}

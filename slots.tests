@@ -30,3 +30,21 @@ test "a timer cascades through finer wheels until it's at its own tick" (a: Tick
 
   expect start_of(slot, now) == due
 }
+
+test "each list belongs to one slot" {
+  var next = 0
+  for slot in 0..slot_count {
+    expect first_list(slot) == next
+    next += if is_finest(slot) { 1 } else { lane_count }
+    expect first_list(slot) <= list_for(slot, u32(slot)) < next
+  }
+
+  expect next == list_count
+}
+
+test "evenly spaced records are spread over all the lanes" {
+  stride = each(1, 2, 3, 4, 16, 1000, 1024)
+  var counts = Map<Int, Int>()
+  for n in 0..100 * lane_count { counts.increment(list_for(slots_per_wheel, u32(n * stride))) }
+  expect counts.size == lane_count and counts.all((_, count) => 50 <= count <= 150)
+}

@@ -6,7 +6,7 @@
 pub module
 
 import ./slot_set { SlotSet }
-import ./slots { Slot, is_finest, slot_count, slot_for, start_of }
+import ./slots { Slot, first_list, is_finest, lane_count, list_count, list_for, slot_for, start_of }
 
 // A reading of the wheel's clock. You decide how long a tick is.
 pub type Tick = slots.Tick
@@ -35,7 +35,7 @@ Refusal is Shown {
   }
 }
 
-// A record with an event is a waiting timer, and is in the list of `slot_for(due, now)`. One with
+// A record with an event is a waiting timer, and is in a list of `slot_for(due, now)`. One with
 // none is in the free list, which only uses `next`.
 type Record<T: Owned> { due: Tick, serial: Int, next: u32, previous: u32, event: T? }
 
@@ -48,7 +48,7 @@ pub type Wheel<T: Owned> {
   // Each timer gets the next serial number. A 32-bit count in each record would be smaller, but a
   // busy record could use one up in a minute. This lasts for 292 years at a timer every nanosecond.
   last_serial: Int,
-  // The first record of each slot's list.
+  // The first record of each list.
   heads: List<u32>,
   // This has every slot that holds a timer. A slot that's been emptied stays in it until the clock
   // gets there, so that removing a timer needn't look at the rest of its slot.
@@ -68,7 +68,7 @@ pub fn Wheel.new(capacity: Capacity, now: Tick = 0) -> Wheel<T> {
     records,
     first_free: if capacity > 0 { 0 } else { no_record },
     last_serial: 0,
-    heads: List.filled(slot_count, no_record),
+    heads: List.filled(list_count, no_record),
     used_slots: SlotSet.new(),
   }
 }
@@ -133,8 +133,8 @@ pub fn Wheel.fire_next(edit self, until: Int) -> T? {
 
     if not is_finest(slot) {
       @cascade(slot)
-    } else if @heads[slot] != no_record {
-      return @remove(@heads[slot])
+    } else if @heads[first_list(slot)] != no_record {
+      return @remove(@heads[first_list(slot)])
     }
 
     @used_slots.remove(slot)
@@ -146,11 +146,19 @@ pub fn Wheel.fire_next(edit self, until: Int) -> T? {
 
 // Moves the timers of a coarse slot that the clock has just reached into finer wheels.
 fn Wheel.cascade(edit self, slot: Slot) {
-  var index = replace(edit @heads[slot], no_record)
-  while index != no_record {
-    next = @records[index].next
-    @link(index)
-    index = next
+  var cursors = [no_record; lane_count]
+  for lane, edit cursor in cursors {
+    cursor = replace(edit @heads[first_list(slot) + lane], no_record)
+  }
+
+  // Each lane's next record is fetched from memory while the other lanes take their turns.
+  while cursors.any(cursor => cursor != no_record) {
+    for edit cursor in cursors {
+      if cursor == no_record { continue }
+      index = replace(edit cursor, @records[cursor].next)
+      @records.prefetch(cursor)
+      @link(index)
+    }
   }
 }
 
@@ -158,7 +166,7 @@ fn Wheel.cascade(edit self, slot: Slot) {
 fn Wheel.link(edit self, index: u32) {
   edit record = @records[index]
   slot = slot_for(record.due, @now)
-  next = replace(edit @heads[slot], index)
+  next = replace(edit @heads[list_for(slot, index)], index)
   record.next = next
   record.previous = no_record
   if next != no_record { @records[next].previous = index } else { @used_slots.add(slot) }
@@ -176,7 +184,7 @@ fn Wheel.remove(edit self, index: u32) -> T? {
   if previous != no_record {
     @records[previous].next = next
   } else {
-    @heads[slot_for(due, @now)] = next
+    @heads[list_for(slot_for(due, @now), index)] = next
   }
 
   event
