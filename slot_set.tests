@@ -13,8 +13,8 @@ test "every slot can be added, and they come out in order" {
   expect set.first() is none
 }
 
-// These lie on both sides of the edges of words and summaries.
-const edge_slots = [0, 1, 63, 64, 65, 4095, 4096, slot_count - 1]
+// These lie on both sides of the edges of words.
+const edge_slots = [0, 1, 63, 64, 65, 1023, 1024, slot_count - 1]
 
 test "it agrees with a plain Set" (steps: List<(Bool, u8)>) {
   var set = SlotSet.new(), model = Set<Int>()

@@ -7,7 +7,7 @@
 // Slots are numbered through all the wheels, starting with the finest. No timer is due before the
 // clock, so a slot with a lower number always comes due sooner.
 
-pub const digit_bits = 12
+pub const digit_bits = 8
 pub const slots_per_wheel = 1 << digit_bits
 
 // A tick has 63 bits, so the coarsest wheel only has the slots for the bits that are left over.
