@@ -53,3 +53,25 @@ pub fn list_for(slot: Slot, index: u32) -> Size {
   lane = if is_finest(slot) { 0 } else { Int((index *% 0x9e37_79b9) >> (32 - lane_bits)) }
   first_list(slot) + lane
 }
+
+// The wheel relies on the facts below, and on two more that slots.tests only tests: that slots come
+// due in order, and that a timer's slot stays the same until the clock reaches it.
+
+// A timer's slot never comes due after the timer does. In the finest wheel they're due together.
+pub proof fn slots_are_never_late(due: Tick, now: Tick) {
+  require now <= due
+
+  spec slot = slot_for(due, now)
+
+  claim now <= start_of(slot, now) <= due
+  claim if is_finest(slot) { start_of(slot, now) == due }
+}
+
+// A cascade moves a timer to a finer wheel, so no timer cascades more than seven times.
+pub proof fn cascades_go_down(due: Tick, now: Tick) {
+  require now <= due, not is_finest(slot_for(due, now))
+
+  spec slot = slot_for(due, now)
+
+  claim slot_for(due, start_of(slot, now)) / slots_per_wheel < slot / slots_per_wheel
+}

@@ -1,3 +1,5 @@
+import random
+
 test "a timer waits in the wheel of the highest digit that differs from the clock" {
   expect slot_for(0, 0) == 0
   expect slot_for(7, 3) == 7
@@ -47,4 +49,36 @@ test "evenly spaced records are spread over all the lanes" {
   var counts = Map<Int, Int>()
   for n in 0..100 * lane_count { counts.increment(list_for(slots_per_wheel, u32(n * stride))) }
   expect counts.size == lane_count and counts.all((_, count) => 50 <= count <= 150)
+}
+
+// Returns sorted ticks, each of which differs from `now` in any number of its lower bits.
+fn ticks_near(now: Tick, seed: u32) -> List<Tick> {
+  var rng = random.new(seed)
+  ticks: List<Tick> = List.filled_by(30, _ => now ^ Int(rng.next() >> (1 + rng.below(63))))
+  ticks.sorted()
+}
+
+test "a timer in a lower slot is due before a higher slot starts" (near: Tick, seed: u32) {
+  ticks = ticks_near(near, seed)
+  for at, now in ticks {
+    for first in ticks[at..] {
+      for second in ticks[at..] {
+        slot = slot_for(second, now)
+        if slot_for(first, now) < slot { expect first < start_of(slot, now) }
+      }
+    }
+  }
+}
+
+test "a timer's slot stays the same until the clock reaches it" (near: Tick, seed: u32) {
+  ticks = ticks_near(near, seed)
+  for at, now in ticks {
+    for due in ticks[at..] {
+      slot = slot_for(due, now)
+      start = start_of(slot, now)
+      for later in ticks[at..] + [max(start - 1, now)] {
+        if now <= later < start { expect slot_for(due, later) == slot }
+      }
+    }
+  }
 }
