@@ -5,6 +5,7 @@
 
 pub module
 
+import cost
 import ./slot_set { SlotSet }
 import ./slots { Slot, first_list, is_finest, lane_count, list_count, list_for, slot_for, start_of }
 
@@ -79,6 +80,26 @@ pub fn Wheel.is_full(self) -> Bool { @first_free == no_record }
 
 // Schedules an event for the tick `due`, which may be the current one.
 pub fn Wheel.schedule_at(edit self, due: Int, take event: T) -> ignorable Handle fails Refusal {
+  claim never allocates
+  claim cost.steps() <= 10
+  claim if due < old @now {
+    fails :in_the_past
+  } else if (old self).is_full() {
+    fails :full
+  } else {
+    succeeds
+  }
+
+  claim if fails { identical(self, old self) }
+  claim if succeeds {
+    @due_tick(result) == due and @size == old @size + 1 and @now == old @now
+  }
+
+  claim if succeeds { not (old self).has_issued(result) and @has_issued(result) }
+  claim every handle: Handle {
+    if (old self).has_ended(handle) { @has_ended(handle) }
+  }
+
   if due < @now { fail :in_the_past }
   if @is_full() { fail :full }
 
@@ -97,6 +118,13 @@ pub fn Wheel.schedule_at(edit self, due: Int, take event: T) -> ignorable Handle
 // Schedules an event for `delay` ticks from now.
 pub fn Wheel.schedule_after(edit self, delay: Int, take event: T) -> ignorable Handle
     fails Refusal {
+  claim never allocates
+  claim cost.steps() <= 10
+  claim if fails { identical(self, old self) } else { @due_tick(result) == @now + delay }
+  claim every handle: Handle {
+    if (old self).has_ended(handle) { @has_ended(handle) }
+  }
+
   due = @now.checked_add(delay) else fail :beyond_last_tick
   @schedule_at(due, event)
 }
@@ -109,6 +137,15 @@ pub fn Wheel.due_tick(self, handle: Handle) -> Tick? {
 
 // Cancels a timer and returns its event, or returns none if it has fired or been cancelled.
 pub fn Wheel.cancel(edit self, handle: Handle) -> ignorable T? {
+  claim never allocates
+  claim cost.steps() <= 10
+  claim (result is none) == ((old self).due_tick(handle) is none)
+  claim if result is none { identical(self, old self) }
+  claim @due_tick(handle) is none and @last_serial == old @last_serial
+  claim every other: Handle {
+    other == handle or @due_tick(other) == (old self).due_tick(other)
+  }
+
   if @due_tick(handle) is none { none } else { @remove(handle.index) }
 }
 
@@ -124,6 +161,11 @@ pub fn Wheel.advance_to<T: Owned, E>(edit self, until: Int, fire: fn(edit Wheel<
 // event. If there's none, it moves the clock to `until` and returns none. The clock never goes
 // back.
 pub fn Wheel.fire_next(edit self, until: Int) -> T? {
+  claim never allocates
+  claim every handle: Handle {
+    if (old self).has_ended(handle) { @has_ended(handle) }
+  }
+
   if until < @now { return none }
 
   while @used_slots.first() is some(slot) {
@@ -173,9 +215,9 @@ fn Wheel.link(edit self, index: u32) {
 }
 
 // Takes a timer out of its list, frees its record and returns its event.
-fn Wheel.remove(edit self, index: u32) -> T? {
+fn Wheel.remove(edit self, index: u32) -> T {
   edit record = @records[index]
-  event = try record.event.take()
+  event = record.event.take() else panic("only a waiting timer is removed")
   (due, previous, next) = (record.due, record.previous, record.next)
   record.next = replace(edit @first_free, index)
   @size -= 1
@@ -188,4 +230,12 @@ fn Wheel.remove(edit self, index: u32) -> T? {
   }
 
   event
+}
+
+// Whether a handle's serial number has been used, so that no later timer can have it.
+pub spec fn Wheel.has_issued(self, handle: Handle) -> Bool { handle.serial <= @last_serial }
+
+// Whether a handle's timer has fired or been cancelled.
+pub spec fn Wheel.has_ended(self, handle: Handle) -> Bool {
+  @has_issued(handle) and @due_tick(handle) is none
 }
