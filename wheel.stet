@@ -96,6 +96,7 @@ pub fn Wheel.schedule_at(edit self, due: Int, take event: T) -> ignorable Handle
   }
 
   claim if succeeds { not (old self).has_issued(result) and @has_issued(result) }
+  claim @last_serial >= old @last_serial
   claim every handle: Handle {
     if (old self).has_ended(handle) { @has_ended(handle) }
   }
@@ -141,6 +142,7 @@ pub fn Wheel.cancel(edit self, handle: Handle) -> ignorable T? {
   claim cost.steps() <= 10
   claim (result is none) == ((old self).due_tick(handle) is none)
   claim if result is none { identical(self, old self) }
+  claim identical(result, (old self).event_of(handle))
   claim @due_tick(handle) is none and @last_serial == old @last_serial
   claim every other: Handle {
     other == handle or @due_tick(other) == (old self).due_tick(other)
@@ -162,8 +164,13 @@ pub fn Wheel.advance_to<T: Owned, E>(edit self, until: Int, fire: fn(edit Wheel<
 // back.
 pub fn Wheel.fire_next(edit self, until: Int) -> T? {
   claim never allocates
+  claim @last_serial == old @last_serial
+  claim if result is none { @now == max(old @now, until) } else { @now <= until }
+
+  // A timer only stops waiting by firing.
   claim every handle: Handle {
-    if (old self).has_ended(handle) { @has_ended(handle) }
+    @due_tick(handle) == (old self).due_tick(handle)
+      or (@due_tick(handle) is none and identical(result, (old self).event_of(handle)))
   }
 
   if until < @now { return none }
@@ -238,4 +245,9 @@ pub spec fn Wheel.has_issued(self, handle: Handle) -> Bool { handle.serial <= @l
 // Whether a handle's timer has fired or been cancelled.
 pub spec fn Wheel.has_ended(self, handle: Handle) -> Bool {
   @has_issued(handle) and @due_tick(handle) is none
+}
+
+// The event that a handle's timer holds, if it's still waiting.
+spec fn Wheel.event_of(self, handle: Handle) -> T? {
+  if @due_tick(handle) is none { none } else { @records[handle.index].event }
 }
