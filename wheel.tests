@@ -143,3 +143,21 @@ test "a refusal says why" {
     "the timer's due tick is too large for an Int",
   ]
 }
+
+test "an event may itself be none" {
+  var wheel = Wheel<Int?>.new(1), fired = 0
+  handle = wheel.schedule_at(1000, none)
+  expect wheel.due_tick(handle) == 1000
+  wheel.advance_to(1000, (edit _, _) => { fired += 1 })
+  expect fired == 1
+}
+
+unique type Egg { weight: Int }
+
+test "an event that can't be copied is moved in and out" {
+  var wheel = Wheel<Egg>.new(2)
+  handle = wheel.schedule_at(1000, Egg { weight: 50 })
+  wheel.schedule_at(1000, Egg { weight: 60 })
+  expect wheel.cancel(handle) is some(Egg { weight: 50 })
+  expect wheel.fire_next(1000) is some(Egg { weight: 60 })
+}
