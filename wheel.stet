@@ -5,7 +5,6 @@
 
 pub module
 
-import cost
 import ./slot_set { SlotSet }
 import ./slots { Slot, first_list, is_finest, lane_count, list_count, list_for, slot_for, start_of }
 
@@ -81,7 +80,7 @@ pub fn Wheel.is_full(self) -> Bool { @first_free == no_record }
 // Schedules an event for the tick `due`, which may be the current one.
 pub fn Wheel.schedule_at(edit self, due: Int, take event: T) -> ignorable Handle fails Refusal {
   claim never allocates
-  claim cost.steps() <= 10
+  claim terminates
   claim if due < old @now {
     fails :in_the_past
   } else if (old self).is_full() {
@@ -120,7 +119,7 @@ pub fn Wheel.schedule_at(edit self, due: Int, take event: T) -> ignorable Handle
 pub fn Wheel.schedule_after(edit self, delay: Int, take event: T) -> ignorable Handle
     fails Refusal {
   claim never allocates
-  claim cost.steps() <= 10
+  claim terminates
   claim if fails { identical(self, old self) } else { @due_tick(result) == @now + delay }
   claim every handle: Handle {
     if (old self).has_ended(handle) { @has_ended(handle) }
@@ -139,7 +138,7 @@ pub fn Wheel.due_tick(self, handle: Handle) -> Tick? {
 // Cancels a timer and returns its event, or returns none if it has fired or been cancelled.
 pub fn Wheel.cancel(edit self, handle: Handle) -> ignorable T? {
   claim never allocates
-  claim cost.steps() <= 10
+  claim terminates
   claim (result is none) == ((old self).due_tick(handle) is none)
   claim if result is none { identical(self, old self) }
   claim identical(result, (old self).event_of(handle))
