@@ -11,3 +11,9 @@ None. SPEC.md leaves the wheels' sizes, the order within a tick and distant dead
 5. A full wheel refuses my request and loses nothing, and a wheel with room doesn't call itself full.
 6. Scheduling and cancelling take a fixed number of steps, however many timers are waiting.
 7. Once the wheel is made, it allocates nothing.
+
+## Other rules
+- An advance to a tick that has passed does nothing, and isn't an error, since a firing may itself have advanced the clock further.
+- If a request is both in the past and to a full wheel, it's refused as `:in_the_past`.
+- A refused event isn't handed back. A caller whose events can't be copied should ask `is_full()` first.
+- A wheel's capacity is at most 2^32 - 1, since its links have 32 bits.
