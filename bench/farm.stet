@@ -8,26 +8,26 @@ import random
 import wheel { Handle, Wheel }
 
 const firing_count = 50_000_000
-const firings_per_cancel = 5
+pub const firings_per_cancel = 5
 
 // Things are numbered in this order.
-const crop_count = 600_000
-const hen_count = 300_000
+pub const crop_count = 600_000
+pub const hen_count = 300_000
 const tree_count = 100_000
-const thing_count = crop_count + hen_count + tree_count
+pub const thing_count = crop_count + hen_count + tree_count
 
 const minute = 60
 const hour = 60 * minute
 const day = 24 * hour
 
 // Each kind's delays, in seconds.
-table Kind | shortest: Int | longest: Int {
-  crop     | 20 * minute   | 2 * hour
-  hen      | 30            | 10 * minute
-  tree     | day           | 7 * day
+pub table Kind | shortest: Int | longest: Int {
+  crop         | 20 * minute   | 2 * hour
+  hen          | 30            | 10 * minute
+  tree         | day           | 7 * day
 }
 
-table Pace     | ticks_per_second: Int | ticks_per_frame: Int {
+pub table Pace | ticks_per_second: Int | ticks_per_frame: Int {
   play         | 60                    | 1
   fast_forward | 1                     | minute
 }
@@ -60,7 +60,7 @@ fn Farm.fire(edit self, edit timers: Wheel<Event>, event: Event) {
   }
 }
 
-fn kind_of(number: Int) -> Kind {
+pub fn kind_of(number: Int) -> Kind {
   if number < crop_count { :crop } else if number < crop_count + hen_count { :hen } else { :tree }
 }
 
