@@ -1,20 +1,21 @@
-test "every slot can be added, and they come out in order" {
+test "every slot can be added, and they come out in order from any start" {
+  start = each(0, 1, 700, slots_per_wheel - 1)
   var set = SlotSet.new()
-  for slot in reverse 0..slot_count {
-    set.add(slot)
-    expect set.first() == slot
+  for steps in reverse 0..slots_per_wheel {
+    set.add((start + steps) % slots_per_wheel)
+    expect set.steps_from(start) == steps
   }
 
-  for slot in 0..slot_count {
-    expect set.first() == slot
-    set.remove(slot)
+  for steps in 0..slots_per_wheel {
+    expect set.steps_from(start) == steps
+    set.remove((start + steps) % slots_per_wheel)
   }
 
-  expect set.first() is none
+  expect set.steps_from(start) is none
 }
 
 // These lie on both sides of the edges of words.
-const edge_slots = [0, 1, 63, 64, 65, 1023, 1024, slot_count - 1]
+const edge_slots = [0, 1, 63, 64, 65, 511, 512, slots_per_wheel - 1]
 
 test "it agrees with a plain Set" (steps: List<(Bool, u8)>) {
   var set = SlotSet.new(), model = Set<Int>()
@@ -28,6 +29,10 @@ test "it agrees with a plain Set" (steps: List<(Bool, u8)>) {
       _ = model.swap_remove(slot)
     }
 
-    expect set.first() == model.keys().min()
+    for start in edge_slots {
+      expect set.has(start) == model.has(start)
+      distances = model.keys().map(member => (member - start).floor_mod(slots_per_wheel))
+      expect set.steps_from(start) == distances.min()
+    }
   }
 }

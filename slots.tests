@@ -1,44 +1,51 @@
 import random
 
-test "a timer waits in the wheel of the highest digit that differs from the clock" {
+test "a timer's delay picks its wheel, and its due tick picks the slot" {
   expect slot_for(0, 0) == 0
-  expect slot_for(7, 3) == 7
-  expect slot_for(slots_per_wheel - 1, 0) == slots_per_wheel - 1
-  expect slot_for(slots_per_wheel + 5, 0) == slots_per_wheel + 1
-  expect slot_for(slots_per_wheel + 5, slots_per_wheel) == 5
-  expect slot_for(Int.max_value(), 0) == slot_count - 1
+  expect slot_for(7, 4) == 7
+  expect slot_for(slots_per_wheel - 1, slots_per_wheel - 1) == slots_per_wheel - 1
+  expect slot_for(slots_per_wheel + 5, slots_per_wheel) == slots_per_wheel + 1
+  expect slot_for(slots_per_wheel + 5, slots_per_wheel - 1) == 5
+  expect slot_for(Int.max_value(), Int.max_value()) == (wheel_count - 1) * slots_per_wheel + 7
 }
 
-test "one tick ahead can be any wheel away" {
-  wheel = each(0..=full_wheels)
-  due = 1 << (wheel * digit_bits)
-  slot = slot_for(due, due - 1)
-  expect slot == wheel * slots_per_wheel + 1
-  expect start_of(slot, due - 1) == due
+test "one tick ahead is in the finest wheel, across the edge of any other" {
+  due = 1 << (each(1..wheel_count) * digit_bits)
+  expect slot_for(due, 1) == 0
+  expect first_visit(0, due - 1) == due
+}
+
+// Returns the tick at which the clock next gets to a slot. It has already emptied the slot that
+// it's in, unless that's in the finest wheel.
+fn first_visit(slot: Slot, now: Tick) -> Tick {
+  level = slot / slots_per_wheel
+  steps = (slot - slot_at(now, level)).floor_mod(slots_per_wheel)
+  start_of(level, now, if steps == 0 and level > 0 { slots_per_wheel } else { steps })
 }
 
 test "a timer cascades through finer wheels until it's at its own tick" (a: Tick, b: Tick) {
   due = max(a, b)
-  var now = min(a, b), slot = slot_for(due, now)
-  while not is_finest(slot) {
-    start = start_of(slot, now)
+  var now = min(a, b), slot = slot_for(due, due - now)
+  while slot >= slots_per_wheel {
+    start = first_visit(slot, now)
     expect now < start <= due
     now = start
 
-    finer = slot_for(due, now)
+    finer = slot_for(due, due - now)
     expect finer / slots_per_wheel < slot / slots_per_wheel
     slot = finer
   }
 
-  expect start_of(slot, now) == due
+  expect first_visit(slot, now) == due
 }
 
 test "each list belongs to one slot" {
   var next = 0
   for slot in 0..slot_count {
-    expect first_list(slot) == next
-    next += if is_finest(slot) { 1 } else { lane_count }
-    expect first_list(slot) <= list_for(slot, u32(slot)) < next
+    for lane in 0..lane_count {
+      expect list_at(slot, lane) == next
+      next += 1
+    }
   }
 
   expect next == list_count
@@ -47,7 +54,7 @@ test "each list belongs to one slot" {
 test "evenly spaced records are spread over all the lanes" {
   stride = each(1, 2, 3, 4, 16, 1000, 1024)
   var counts = Map<Int, Int>()
-  for n in 0..100 * lane_count { counts.increment(list_for(slots_per_wheel, u32(n * stride))) }
+  for n in 0..100 * lane_count { counts.increment(lane_for(u32(n * stride))) }
   expect counts.size == lane_count and counts.all((_, count) => 50 <= count <= 150)
 }
 
@@ -58,26 +65,17 @@ fn ticks_near(now: Tick, seed: u32) -> List<Tick> {
   ticks.sorted()
 }
 
-test "a timer in a lower slot is due before a higher slot starts" (near: Tick, seed: u32) {
-  ticks = ticks_near(near, seed)
-  for at, now in ticks {
-    for first in ticks[at..] {
-      for second in ticks[at..] {
-        slot = slot_for(second, now)
-        if slot_for(first, now) < slot { expect first < start_of(slot, now) }
-      }
-    }
-  }
-}
-
-test "a timer's slot stays the same until the clock reaches it" (near: Tick, seed: u32) {
+test "a timer's slot comes due at the same tick until the clock reaches it" (
+  near: Tick,
+  seed: u32,
+) {
   ticks = ticks_near(near, seed)
   for at, now in ticks {
     for due in ticks[at..] {
-      slot = slot_for(due, now)
-      start = start_of(slot, now)
+      slot = slot_for(due, due - now)
+      start = first_visit(slot, now)
       for later in ticks[at..] + [max(start - 1, now)] {
-        if now <= later < start { expect slot_for(due, later) == slot }
+        if now <= later < start { expect first_visit(slot, later) == start }
       }
     }
   }

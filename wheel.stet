@@ -6,15 +6,19 @@
 pub module
 
 import ./slot_set { SlotSet }
-import ./slots { Slot, first_list, is_finest, lane_count, list_count, list_for, slot_for, start_of }
+import ./slots {
+  Level, digit_bits, digit_of, lane_count, lane_for, level_for, list_at, list_count, slot_at,
+  slot_for, slots_per_wheel, start_of, wheel_count,
+}
 
 // A reading of the wheel's clock. You decide how long a tick is.
 pub type Tick = slots.Tick
 
-// Records are linked by 32-bit indexes, and the last index stands for the end of a list.
+// Records are linked by 32-bit indexes, and index 0 stands for the end of a list.
 pub type Capacity = Int where 0 <= it <= 0xffff_ffff
 
-const no_record: u32 = 0xffff_ffff
+// This record never holds a timer. Its links may be written, which saves testing for a list's end.
+const no_record: u32 = 0
 
 // Names one timer. Once that has fired or been cancelled, the handle finds nothing, for good.
 // Nothing ties a handle to its wheel, so use it only with the one that it came from.
@@ -35,8 +39,8 @@ Refusal is Shown {
   }
 }
 
-// A record with an event is a waiting timer, and is in a list of `slot_for(due, now)`. One with
-// none is in the free list, which only uses `next`.
+// A record with an event is a waiting timer, and is in a list of a slot that its due tick falls in.
+// One with none is in the free list, which only uses `next`.
 type Record<T: Owned> { due: Tick, serial: Int, next: u32, previous: u32, event: T? }
 
 pub type Wheel<T: Owned> {
@@ -49,16 +53,19 @@ pub type Wheel<T: Owned> {
   // busy record could use one up in a minute. This lasts for 292 years at a timer every nanosecond.
   last_serial: Int,
   // The first record of each list.
-  heads: List<u32>,
-  // This has every slot that holds a timer. A slot that's been emptied stays in it until the clock
-  // gets there, so that removing a timer needn't look at the rest of its slot.
-  used_slots: SlotSet,
+  heads: Box<[u32; list_count]>,
+  // For each wheel, the slots that the clock has to stop at. A slot that's been emptied stays until
+  // the clock gets there, so that removing a timer needn't look at the rest of its slot.
+  stops: [SlotSet; wheel_count],
+  // The lanes of the current tick fire a timer each in turn, so each has time to fetch its next
+  // record. This has a bit for each lane that's left in this round, and above those, for the next.
+  turns: u64,
 }
 
 // Makes a wheel with room for `capacity` timers, whose clock reads `now`.
 pub fn Wheel.new(capacity: Capacity, now: Tick = 0) -> Wheel<T> {
-  records = List.filled_by(capacity, index => {
-    next = if index + 1 < capacity { u32(index + 1) } else { no_record }
+  records = List.filled_by(capacity + 1, index => {
+    next = if index < capacity { u32(index + 1) } else { no_record }
     Record<T> { due: 0, serial: 0, next, previous: no_record, event: none }
   })
 
@@ -66,14 +73,15 @@ pub fn Wheel.new(capacity: Capacity, now: Tick = 0) -> Wheel<T> {
     now,
     size: 0,
     records,
-    first_free: if capacity > 0 { 0 } else { no_record },
+    first_free: if capacity > 0 { 1 } else { no_record },
     last_serial: 0,
-    heads: List.filled(list_count, no_record),
-    used_slots: SlotSet.new(),
+    heads: Box.of([no_record; list_count]),
+    stops: [SlotSet.new(); wheel_count],
+    turns: 0,
   }
 }
 
-pub fn Wheel.capacity(self) -> Size { @records.size }
+pub fn Wheel.capacity(self) -> Size { @records.size - 1 }
 
 pub fn Wheel.is_full(self) -> Bool { @first_free == no_record }
 
@@ -81,7 +89,7 @@ pub fn Wheel.is_full(self) -> Bool { @first_free == no_record }
 pub fn Wheel.schedule_at(edit self, due: Int, take event: T) -> ignorable Handle fails Refusal {
   claim never allocates
   claim terminates
-  claim if due < old @now {
+  tested claim if due < old @now {
     fails :in_the_past
   } else if (old self).is_full() {
     fails :full
@@ -89,14 +97,14 @@ pub fn Wheel.schedule_at(edit self, due: Int, take event: T) -> ignorable Handle
     succeeds
   }
 
-  claim if fails { identical(self, old self) }
-  claim if succeeds {
+  tested claim if fails { identical(self, old self) }
+  tested claim if succeeds {
     @due_tick(result) == due and @size == old @size + 1 and @now == old @now
   }
 
-  claim if succeeds { not (old self).has_issued(result) and @has_issued(result) }
-  claim @last_serial >= old @last_serial
-  claim every handle: Handle {
+  tested claim if succeeds { not (old self).has_issued(result) and @has_issued(result) }
+  tested claim @last_serial >= old @last_serial
+  tested claim every handle: Handle {
     if (old self).has_ended(handle) { @has_ended(handle) }
   }
 
@@ -111,7 +119,7 @@ pub fn Wheel.schedule_at(edit self, due: Int, take event: T) -> ignorable Handle
   record.serial = @last_serial
   record.event = event
   @size += 1
-  @link(index)
+  @link(index, due)
   Handle { index, serial: @last_serial }
 }
 
@@ -120,8 +128,8 @@ pub fn Wheel.schedule_after(edit self, delay: Int, take event: T) -> ignorable H
     fails Refusal {
   claim never allocates
   claim terminates
-  claim if fails { identical(self, old self) } else { @due_tick(result) == @now + delay }
-  claim every handle: Handle {
+  tested claim if fails { identical(self, old self) } else { @due_tick(result) == @now + delay }
+  tested claim every handle: Handle {
     if (old self).has_ended(handle) { @has_ended(handle) }
   }
 
@@ -139,15 +147,17 @@ pub fn Wheel.due_tick(self, handle: Handle) -> Tick? {
 pub fn Wheel.cancel(edit self, handle: Handle) -> ignorable T? {
   claim never allocates
   claim terminates
-  claim (result is none) == ((old self).due_tick(handle) is none)
-  claim if result is none { identical(self, old self) }
-  claim identical(result, (old self).event_of(handle))
-  claim @due_tick(handle) is none and @last_serial == old @last_serial
-  claim every other: Handle {
+  tested claim (result is none) == ((old self).due_tick(handle) is none)
+  tested claim if result is none { identical(self, old self) }
+  tested claim identical(result, (old self).event_of(handle))
+  tested claim @due_tick(handle) is none and @last_serial == old @last_serial
+  tested claim every other: Handle {
     other == handle or @due_tick(other) == (old self).due_tick(other)
   }
 
-  if @due_tick(handle) is none { none } else { @remove(handle.index) }
+  due = try @due_tick(handle)
+  @unlink(handle.index, due)
+  @release(handle.index)
 }
 
 // Moves the clock to `until`, and calls `fire` with each event that comes due on the way. It's lent
@@ -163,40 +173,95 @@ pub fn Wheel.advance_to<T: Owned, E>(edit self, until: Int, fire: fn(edit Wheel<
 // back.
 pub fn Wheel.fire_next(edit self, until: Int) -> T? {
   claim never allocates
-  claim @last_serial == old @last_serial
-  claim if result is none { @now == max(old @now, until) } else { @now <= until }
+  tested claim @last_serial == old @last_serial
+  tested claim if result is none { @now == max(old @now, until) } else { @now <= until }
 
   // A timer only stops waiting by firing.
-  claim every handle: Handle {
+  tested claim every handle: Handle {
     @due_tick(handle) == (old self).due_tick(handle)
       or (@due_tick(handle) is none and identical(result, (old self).event_of(handle)))
   }
 
   if until < @now { return none }
 
-  while @used_slots.first() is some(slot) {
-    start = start_of(slot, @now)
-    if start > until { break }
-    @now = start
-
-    if not is_finest(slot) {
-      @cascade(slot)
-    } else if @heads[first_list(slot)] != no_record {
-      return @remove(@heads[first_list(slot)])
+  while @turns != 0 or @find_turns(until) {
+    turn = @turns.trailing_zeros()
+    other_turns = @turns & (@turns - 1)
+    edit head = @heads[list_at(slot_at(@now, 0), turn % lane_count)]
+    index = head
+    if index == no_record {
+      @turns = other_turns  // The rest of this lane was cancelled.
+      continue
     }
 
-    @used_slots.remove(slot)
+    // The next record isn't in the cache yet, so it's left with a `previous` that's out of date.
+    next = @records[index].next
+    head = next
+    @records.prefetch(next)
+    next_turn = if next == no_record { 0 } else { (@turns ^ other_turns) << lane_count }
+    @turns = (other_turns | next_turn) >> (turn & lane_count)
+    return @release(index)
   }
 
-  @now = until
   none
 }
 
-// Moves the timers of a coarse slot that the clock has just reached into finer wheels.
-fn Wheel.cascade(edit self, slot: Slot) {
+// Moves the clock to the next tick that has a timer to fire, and gives its lanes their turns. If
+// there's none by `until`, it moves the clock there and returns false.
+fn Wheel.find_turns(edit self, until: Tick) -> Bool {
+  while @next_stop(until) is some(tick) {
+    if tick > @now {
+      @now = tick
+      for level in 1..wheel_count {
+        if digit_of(tick, level - 1) != 0 { break }
+        if @stops[level].has(digit_of(tick, level)) { @cascade(level) }
+      }
+    }
+
+    if not @stops[0].has(digit_of(tick, 0)) { continue }
+    @stops[0].remove(digit_of(tick, 0))
+    var turns: u64 = 0
+    for lane in 0..lane_count {
+      head = @heads[list_at(slot_at(tick, 0), lane)]
+      @records.prefetch(head)
+      turns |= u64(head != no_record) << lane
+    }
+
+    @turns = turns
+    if turns != 0 { return true }
+  }
+
+  @now = until
+  false
+}
+
+// Returns the first tick, up to `until`, at which a slot in use comes due.
+inline fn Wheel.next_stop(self, until: Tick) -> Tick? {
+  var limit = until, is_found = false
+  if @stops[0].steps_from(digit_of(@now, 0)) is some(steps) and steps <= limit - @now {
+    (limit, is_found) = (@now + steps, true)
+  }
+
+  for level in 1..wheel_count {
+    // No slot of this wheel or a coarser one starts in time.
+    if (limit ^ @now) >> (level * digit_bits) == 0 { break }
+
+    // The clock's own slot has cascaded, so what's in it now is a whole turn away.
+    next_digit = (digit_of(@now, level) + 1) % slots_per_wheel
+    steps = @stops[level].steps_from(next_digit) else continue
+    start = start_of(level, @now, steps + 1)
+    if start <= limit { (limit, is_found) = (start, true) }
+  }
+
+  if is_found { limit } else { none }
+}
+
+// Moves the timers of the coarse slot that the clock has just reached into finer wheels.
+fn Wheel.cascade(edit self, level: Level) {
+  @stops[level].remove(digit_of(@now, level))
   var cursors = [no_record; lane_count]
   for lane, edit cursor in cursors {
-    cursor = replace(edit @heads[first_list(slot) + lane], no_record)
+    cursor = replace(edit @heads[list_at(slot_at(@now, level), lane)], no_record)
   }
 
   // Each lane's next record is fetched from memory while the other lanes take their turns.
@@ -205,36 +270,50 @@ fn Wheel.cascade(edit self, slot: Slot) {
       if cursor == no_record { continue }
       index = replace(edit cursor, @records[cursor].next)
       @records.prefetch(cursor)
-      @link(index)
+      @link(index, @records[index].due)
     }
   }
 }
 
 // Puts a timer at the front of the list that it belongs in.
-fn Wheel.link(edit self, index: u32) {
+inline fn Wheel.link(edit self, index: u32, due: Tick) {
+  slot = slot_for(due, due - @now)
+  next = replace(edit @heads[list_at(slot, lane_for(index))], index)
   edit record = @records[index]
-  slot = slot_for(record.due, @now)
-  next = replace(edit @heads[list_for(slot, index)], index)
   record.next = next
   record.previous = no_record
-  if next != no_record { @records[next].previous = index } else { @used_slots.add(slot) }
+  @records[next].previous = index
+
+  edit stops = @stops[slot / slots_per_wheel]
+  if not stops.has(slot % slots_per_wheel) { stops.add(slot % slots_per_wheel) }
 }
 
-// Takes a timer out of its list, frees its record and returns its event.
-fn Wheel.remove(edit self, index: u32) -> T {
-  edit record = @records[index]
-  event = record.event.take() else panic("only a waiting timer is removed")
-  (due, previous, next) = (record.due, record.previous, record.next)
-  record.next = replace(edit @first_free, index)
-  @size -= 1
+// Takes a timer out of its list.
+fn Wheel.unlink(edit self, index: u32, due: Tick) {
+  (previous, next) = (@records[index].previous, @records[index].next)
 
-  if next != no_record { @records[next].previous = previous }
-  if previous != no_record {
-    @records[previous].next = next
-  } else {
-    @heads[list_for(slot_for(due, @now), index)] = next
+  // A record doesn't say which wheel it's in, so if it may be first in its list, each is tried.
+  if previous == no_record or due == @now {
+    for level in level_for(due - @now)..wheel_count {
+      edit head = @heads[list_at(slot_at(due, level), lane_for(index))]
+      if head == index {
+        head = next
+        @records[next].previous = no_record
+        return
+      }
+    }
   }
 
+  @records[previous].next = next
+  @records[next].previous = previous
+}
+
+// Frees the record of a timer that has left its list, and returns its event.
+inline fn Wheel.release(edit self, index: u32) -> T {
+  edit record = @records[index]
+  event = record.event.take() else panic("only a waiting timer is released")
+  record.next = replace(edit @first_free, index)
+  @size -= 1
   event
 }
 
