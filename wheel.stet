@@ -43,6 +43,9 @@ Refusal is Shown {
 // One with none is in the free list, which only uses `next`.
 type Record<T: Owned> { due: Tick, serial: Int, next: u32, previous: u32, event: T? }
 
+// The two records on either side of a timer that was cancelled.
+type Gap { previous: u32 = no_record, next: u32 = no_record }
+
 pub type Wheel<T: Owned> {
   pub readonly now: Tick,
   // The number of timers that are waiting.
@@ -60,6 +63,9 @@ pub type Wheel<T: Owned> {
   // The lanes of the current tick fire a timer each in turn, so each has time to fetch its next
   // record. This has a bit for each lane that's left in this round, and above those, for the next.
   turns: u64,
+  // The last cancel's neighbors are seldom in the cache, and writing to them would hold up every
+  // later write. So they're fetched, and only joined before the links are next followed.
+  gap: Gap,
 }
 
 // Makes a wheel with room for `capacity` timers, whose clock reads `now`.
@@ -78,6 +84,7 @@ pub fn Wheel.new(capacity: Capacity, now: Tick = 0) -> Wheel<T> {
     heads: Box.of([no_record; list_count]),
     stops: [SlotSet.new(); wheel_count],
     turns: 0,
+    gap: Gap {},
   }
 }
 
@@ -211,6 +218,7 @@ pub fn Wheel.fire_next(edit self, until: Int) -> T? {
 fn Wheel.find_turns(edit self, until: Tick) -> Bool {
   while @next_stop(until) is some(tick) {
     if tick > @now {
+      @close_gap()
       @now = tick
       for level in 1..wheel_count {
         if digit_of(tick, level - 1) != 0 { break }
@@ -288,24 +296,37 @@ inline fn Wheel.link(edit self, index: u32, due: Tick) {
   if not stops.has(slot % slots_per_wheel) { stops.add(slot % slots_per_wheel) }
 }
 
-// Takes a timer out of its list.
-fn Wheel.unlink(edit self, index: u32, due: Tick) {
-  (previous, next) = (@records[index].previous, @records[index].next)
+// Takes a timer out of its list, which may leave a gap there.
+inline fn Wheel.unlink(edit self, index: u32, due: Tick) {
+  @close_gap()
+  gap = Gap { previous: @records[index].previous, next: @records[index].next }
+  if gap.previous == no_record or due == @now { return @unlink_at_once(index, due, gap) }
 
-  // A record doesn't say which wheel it's in, so if it may be first in its list, each is tried.
-  if previous == no_record or due == @now {
-    for level in level_for(due - @now)..wheel_count {
-      edit head = @heads[list_at(slot_at(due, level), lane_for(index))]
-      if head == index {
-        head = next
-        @records[next].previous = no_record
-        return
-      }
+  @records.prefetch(gap.previous)
+  @records.prefetch(gap.next)
+  @gap = gap
+}
+
+// Unlinks a timer that may be first in its list, or whose list is being fired.
+fn Wheel.unlink_at_once(edit self, index: u32, due: Tick, gap: Gap) {
+  // A record doesn't say which wheel it's in, so each is tried.
+  for level in level_for(due - @now)..wheel_count {
+    edit head = @heads[list_at(slot_at(due, level), lane_for(index))]
+    if head == index {
+      head = gap.next
+      @records[gap.next].previous = no_record
+      return
     }
   }
 
-  @records[previous].next = next
-  @records[next].previous = previous
+  @gap = gap
+  @close_gap()
+}
+
+inline fn Wheel.close_gap(edit self) {
+  gap = replace(edit @gap, Gap {})
+  @records[gap.previous].next = gap.next
+  @records[gap.next].previous = gap.previous
 }
 
 // Frees the record of a timer that has left its list, and returns its event.

@@ -1,5 +1,3 @@
-import ./slots { digit_bits }
-
 // Fires all that's due by `until`, and lists each event after the tick that it fired on.
 fn fire_all<T: Owned>(edit wheel: Wheel<T>, until: Int) -> List<(Int, T)> {
   var fired = List<(Int, T)>()
@@ -67,6 +65,21 @@ test "any of a slot's timers can be cancelled without disturbing the others" {
 
   others = [0, 1, 2, 3].filter(n => n != first and n != second)
   expect fire_all(edit wheel, due).sorted() == others.map(n => (due, n))
+}
+
+test "timers that share a list can be cancelled, and their records reused in any slot" {
+  (due, other_due) = (each(0, 5, 5000), each(0, 5, 5000))
+  count = 4 * lane_count
+  var wheel = Wheel<Int>.new(count)
+  handles = List.filled_by(count, n => wheel.schedule_at(due, n))
+  stride = each(1, 2, 3)
+  for n in 0..count by stride {
+    expect wheel.cancel(handles[n]) == n
+    wheel.schedule_at(other_due, n)
+  }
+
+  expected = List.filled_by(count, n => (if n % stride == 0 { other_due } else { due }, n))
+  expect fire_all(edit wheel, 5000).sorted() == expected.sorted()
 }
 
 test "a timer can be cancelled at any stage of its cascade" {
