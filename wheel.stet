@@ -5,6 +5,7 @@
 
 pub module
 
+import ./serials { Serials }
 import ./slot_set { SlotSet }
 import ./slots {
   Level, digit_bits, digit_of, lane_count, lane_for, level_for, list_at, list_count, slot_at,
@@ -20,9 +21,19 @@ pub type Capacity = Int where 0 <= it <= 0xffff_ffff
 // This record never holds a timer. Its links may be written, which saves testing for a list's end.
 const no_record: u32 = 0
 
+// A record counts the timers that it has held, and stops at this generation. From then on, each of
+// its timers gets a serial number instead.
+const worn_out = (1 << 20) - 1
+
+type Generation = u32 where it <= worn_out
+
 // Names one timer. Once that has fired or been cancelled, the handle finds nothing, for good.
 // Nothing ties a handle to its wheel, so use it only with the one that it came from.
-pub type Handle { index: u32, serial: Int }
+pub type Handle {
+  // This has the record's index in its low 32 bits, and its generation above them. If it's
+  // negative, it's a serial number with its bits flipped.
+  code: Int where it < worn_out << 32,
+}
 
 Handle is Equal
 
@@ -41,7 +52,7 @@ Refusal is Shown {
 
 // A record with an event is a waiting timer, and is in a list of a slot that its due tick falls in.
 // One with none is in the free list, which only uses `next`.
-type Record<T: Owned> { due: Tick, serial: Int, next: u32, previous: u32, event: T? }
+type Record<T: Owned> { due: Tick, generation: Generation, next: u32, previous: u32, event: T? }
 
 // The two records on either side of a timer that was cancelled.
 type Gap { previous: u32 = no_record, next: u32 = no_record }
@@ -52,9 +63,7 @@ pub type Wheel<T: Owned> {
   pub readonly size: Size,
   records: List<Record<T>>,
   first_free: u32,
-  // Each timer gets the next serial number. A 32-bit count in each record would be smaller, but a
-  // busy record could use one up in a minute. This lasts for 292 years at a timer every nanosecond.
-  last_serial: Int,
+  serials: Serials,
   // The first record of each list.
   heads: Box<[u32; list_count]>,
   // For each wheel, the slots that the clock has to stop at. A slot that's been emptied stays until
@@ -70,9 +79,11 @@ pub type Wheel<T: Owned> {
 
 // Makes a wheel with room for `capacity` timers, whose clock reads `now`.
 pub fn Wheel.new(capacity: Capacity, now: Tick = 0) -> Wheel<T> {
+  // Zeros that are allocated first are the likeliest to get fresh pages, which cost nothing yet.
+  serials = Serials.new(u32(capacity))
   records = List.filled_by(capacity + 1, index => {
     next = if index < capacity { u32(index + 1) } else { no_record }
-    Record<T> { due: 0, serial: 0, next, previous: no_record, event: none }
+    Record<T> { due: 0, generation: 0, next, previous: no_record, event: none }
   })
 
   Wheel {
@@ -80,7 +91,7 @@ pub fn Wheel.new(capacity: Capacity, now: Tick = 0) -> Wheel<T> {
     size: 0,
     records,
     first_free: if capacity > 0 { 1 } else { no_record },
-    last_serial: 0,
+    serials,
     heads: Box.of([no_record; list_count]),
     stops: [SlotSet.new(); wheel_count],
     turns: 0,
@@ -110,7 +121,10 @@ pub fn Wheel.schedule_at(edit self, due: Int, take event: T) -> ignorable Handle
   }
 
   tested claim if succeeds { not (old self).has_issued(result) and @has_issued(result) }
-  tested claim @last_serial >= old @last_serial
+  tested claim every handle: Handle {
+    if (old self).has_issued(handle) { @has_issued(handle) }
+  }
+
   tested claim every handle: Handle {
     if (old self).has_ended(handle) { @has_ended(handle) }
   }
@@ -118,16 +132,17 @@ pub fn Wheel.schedule_at(edit self, due: Int, take event: T) -> ignorable Handle
   if due < @now { fail :in_the_past }
   if @is_full() { fail :full }
 
-  @last_serial += 1
   index = @first_free
   edit record = @records[index]
   @first_free = record.next
   record.due = due
-  record.serial = @last_serial
+  generation = min(record.generation + 1, worn_out)
+  record.generation = generation
   record.event = event
   @size += 1
   @link(index, due)
-  Handle { index, serial: @last_serial }
+  if generation == worn_out { return Handle { code: ~@serials.issue(index) } }
+  Handle { code: (Int(generation) << 32) | Int(index) }
 }
 
 // Schedules an event for `delay` ticks from now.
@@ -145,9 +160,18 @@ pub fn Wheel.schedule_after(edit self, delay: Int, take event: T) -> ignorable H
 }
 
 // Returns the tick that a timer is due on, or none if it has fired or been cancelled.
-pub fn Wheel.due_tick(self, handle: Handle) -> Tick? {
-  record = try @records.get(handle.index)
-  if record.serial == handle.serial and record.event is not none { record.due } else { none }
+pub fn Wheel.due_tick(self, handle: Handle) -> Tick? { @records[try @find(handle)].due }
+
+// Returns the record of a handle's timer, if it's still waiting.
+inline fn Wheel.find(self, handle: Handle) -> u32? {
+  (index, generation) = if handle.code < 0 {
+    (try @serials.holder(~handle.code), worn_out)
+  } else {
+    (u32.wrap(handle.code), handle.code >> 32)
+  }
+
+  record = try @records.get(index)
+  if Int(record.generation) == generation and record.event is not none { index } else { none }
 }
 
 // Cancels a timer and returns its event, or returns none if it has fired or been cancelled.
@@ -157,14 +181,15 @@ pub fn Wheel.cancel(edit self, handle: Handle) -> ignorable T? {
   tested claim (result is none) == ((old self).due_tick(handle) is none)
   tested claim if result is none { identical(self, old self) }
   tested claim identical(result, (old self).event_of(handle))
-  tested claim @due_tick(handle) is none and @last_serial == old @last_serial
+  tested claim @due_tick(handle) is none
+  tested claim every other: Handle { @has_issued(other) == (old self).has_issued(other) }
   tested claim every other: Handle {
     other == handle or @due_tick(other) == (old self).due_tick(other)
   }
 
-  due = try @due_tick(handle)
-  @unlink(handle.index, due)
-  @release(handle.index)
+  index = try @find(handle)
+  @unlink(index, @records[index].due)
+  @release(index)
 }
 
 // Moves the clock to `until`, and calls `fire` with each event that comes due on the way. It's lent
@@ -180,7 +205,7 @@ pub fn Wheel.advance_to<T: Owned, E>(edit self, until: Int, fire: fn(edit Wheel<
 // back.
 pub fn Wheel.fire_next(edit self, until: Int) -> T? {
   claim never allocates
-  tested claim @last_serial == old @last_serial
+  tested claim every handle: Handle { @has_issued(handle) == (old self).has_issued(handle) }
   tested claim if result is none { @now == max(old @now, until) } else { @now <= until }
 
   // A timer only stops waiting by firing.
@@ -338,8 +363,12 @@ inline fn Wheel.release(edit self, index: u32) -> T {
   event
 }
 
-// Whether a handle's serial number has been used, so that no later timer can have it.
-pub spec fn Wheel.has_issued(self, handle: Handle) -> Bool { handle.serial <= @last_serial }
+// Whether a handle has been used, so that no later timer can have it.
+pub spec fn Wheel.has_issued(self, handle: Handle) -> Bool {
+  if handle.code < 0 { return @serials.has_issued(~handle.code) }
+  @records.get(u32.wrap(handle.code)) is some(record)
+    and handle.code >> 32 <= Int(record.generation)
+}
 
 // Whether a handle's timer has fired or been cancelled.
 pub spec fn Wheel.has_ended(self, handle: Handle) -> Bool {
@@ -347,6 +376,4 @@ pub spec fn Wheel.has_ended(self, handle: Handle) -> Bool {
 }
 
 // The event that a handle's timer holds, if it's still waiting.
-spec fn Wheel.event_of(self, handle: Handle) -> T? {
-  if @due_tick(handle) is none { none } else { @records[handle.index].event }
-}
+spec fn Wheel.event_of(self, handle: Handle) -> T? { @records[try @find(handle)].event }

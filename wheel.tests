@@ -1,3 +1,5 @@
+import ./tests/model
+
 // Fires all that's due by `until`, and lists each event after the tick that it fired on.
 fn fire_all<T: Owned>(edit wheel: Wheel<T>, until: Int) -> List<(Int, T)> {
   var fired = List<(Int, T)>()
@@ -91,18 +93,38 @@ test "a timer can be cancelled at any stage of its cascade" {
   expect fire_all(edit wheel, Int.max_value()).is_empty()
 }
 
-test "an old handle can't cancel the timer that reuses its record" {
-  var wheel = Wheel<Text>.new(1)
-  wheat = wheel.schedule_at(10, "wheat")
-  ended = if each(true, false) { wheel.cancel(wheat) } else { wheel.fire_next(10) }
-  expect ended == "wheat"
+// Has each record wear out on one of its next few timers.
+fn Wheel.age(edit self) {
+  for index, edit record in @records { record.generation = u32(worn_out - 1 - index % 3) }
+}
 
-  // The second of these is where a 32-bit number would come round to wheat's again.
-  wheel.last_serial += each(0, (1 << 32) - 1)
-  barley = wheel.schedule_at(10, "barley")
-  expect barley.index == wheat.index and barley != wheat
-  expect wheel.due_tick(wheat) is none and wheel.cancel(wheat) is none
-  expect fire_all(edit wheel, 10) == [(10, "barley")]
+test "an old handle can't cancel the timers that reuse its record, even as that wears out" {
+  var wheel = Wheel<Int>.new(1), old_handles = List<Handle>()
+  is_cancelled = each(true, false)
+  for n in 0..8 {
+    if n == 2 { wheel.age() }
+    handle = wheel.schedule_at(10, n)
+    for stale in old_handles {
+      expect stale != handle and wheel.due_tick(stale) is none and wheel.cancel(stale) is none
+    }
+
+    expect wheel.due_tick(handle) == 10
+    expect (if is_cancelled { wheel.cancel(handle) } else { wheel.fire_next(10) }) == n
+    expect wheel.cancel(handle) is none
+    old_handles.push(handle)
+  }
+
+  expect wheel.records[1].generation == worn_out
+}
+
+test "a wheel whose records wear out agrees with a plain list" (seed: u32) {
+  model.run_crowded(seed, (edit wheel) => wheel.age())
+}
+
+test "a handle from a larger wheel finds nothing beyond this one's records" {
+  var large = Wheel<Int>.new(50), small = Wheel<Int>.new(2)
+  if each(true, false) { large.age() }
+  for n in 0..50 { expect small.cancel(large.schedule_at(1, n)) is none }
 }
 
 test "a timer that's added during a firing fires in the same advance, even on the same tick" {

@@ -82,8 +82,9 @@ fn Trial.advance(edit self, edit timers: Wheel<Int>, until: Int, reactions: [Lis
   expect @waiting.all(timer => timer.due > until)
 }
 
-fn run_trial(capacity: Size, start: Int, steps: [Step]) {
+fn run_trial(capacity: Size, start: Int, steps: [Step], prepare: fn(edit Wheel<Int>)) {
   var timers = Wheel<Int>.new(capacity, start), trial = Trial { capacity, now: start }
+  prepare(edit timers)
   for step in steps {
     match step {
       :change(change) => trial.change(edit timers, change)
@@ -100,11 +101,15 @@ fn run_trial(capacity: Size, start: Int, steps: [Step]) {
 }
 
 test "the wheel agrees with a plain list" (start: wheel.Tick, steps: List<Step>) {
-  run_trial(each(1, 3, 50), start, steps)
+  run_trial(each(1, 3, 50), start, steps, (edit _) => {})
+}
+
+test "a long, crowded run agrees with a plain list" (seed: u32) {
+  run_crowded(seed, (edit _) => {})
 }
 
 // Generated lists of steps are short, and seldom put many timers in one slot.
-test "a long, crowded run agrees with a plain list" (seed: u32) {
+pub fn run_crowded(seed: u32, prepare: fn(edit Wheel<Int>)) {
   var rng = random.new(seed)
   top_power = [3, 13, 26, 40][rng.below(4)]
   steps = List.filled_by(1500, _ => {
@@ -113,7 +118,7 @@ test "a long, crowded run agrees with a plain list" (seed: u32) {
     :advance(random_span(edit rng, top_power - 1), reactions)
   })
 
-  run_trial([10, 300][rng.below(2)], rng.below(1 << 50), steps)
+  run_trial([10, 300][rng.below(2)], rng.below(1 << 50), steps, prepare)
 }
 
 fn random_change(edit rng: random.Rng, top_power: Int) -> Change {

@@ -1,0 +1,62 @@
+// Numbers the timers of records that have used up their generations, and never repeats a number.
+//
+// A handle has no room for both a record's index and a count that lasts for ever. So the numbers
+// come in blocks, and a number's block says which record it's for. Each record has a block of its
+// own, and if it uses that up, it takes a spare one. The spares hold at least a tenth of all the
+// numbers, which lasts for 290 years at a timer every 10 ns.
+
+pub type Serial = Int where it >= 0
+
+// The lists start as zeros, so they usually take no real memory until a record needs them.
+pub type Serials {
+  // The last number that each record was given, or 0 if it's had none.
+  latest: List<Serial>,
+  // The record that took each spare block. Those come after the records' own blocks.
+  spare_owners: List<u32>,
+  spares_taken: Size,
+  block_bits: Int where 0 <= it < 63,
+}
+
+// Makes the numbers for records whose indexes go up to `last_index`.
+pub fn Serials.new(last_index: u32) -> Serials {
+  record_count = Int(last_index) + 1
+  spare_count = record_count.ceil_div(4)
+  Serials {
+    latest: List.filled(record_count, 0),
+    spare_owners: List.filled(spare_count, u32(0)),
+    spares_taken: 0,
+    block_bits: 63 - (record_count + spare_count - 1).bit_width(),
+  }
+}
+
+// Gives a record a new number, in place of its last one.
+pub fn Serials.issue(edit self, index: u32) -> Serial {
+  var serial = max(@latest[index], Int(index) << @block_bits) + 1
+  if @owner(serial) != index {
+    serial = (@latest.size + @spares_taken) << @block_bits
+    @spare_owners[@spares_taken] = index
+    @spares_taken += 1
+  }
+
+  @latest[index] = serial
+  serial
+}
+
+// Returns the record whose latest number this is.
+pub fn Serials.holder(self, serial: Serial) -> u32? {
+  index = try @owner(serial)
+  if @latest[index] == serial { index } else { none }
+}
+
+// Returns the record that has a number's block.
+fn Serials.owner(self, serial: Serial) -> u32? {
+  block = serial >> @block_bits
+  if block < @latest.size { return u32(block) }
+  spare = block - @latest.size
+  if spare < @spares_taken { @spare_owners[spare] } else { none }
+}
+
+// Whether a number has been used, so that no record can be given it later.
+pub spec fn Serials.has_issued(self, serial: Serial) -> Bool {
+  @owner(serial) is some(index) and serial <= @latest[index]
+}
