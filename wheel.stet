@@ -5,10 +5,11 @@
 
 pub module
 
+import ./record { Record, distant_delay, no_record, worn_out }
 import ./serials { Serials }
 import ./slot_set { SlotSet }
 import ./slots {
-  Level, digit_bits, digit_of, lane_count, lane_for, level_for, list_at, list_count, slot_at,
+  Level, Slot, digit_bits, digit_of, lane_count, lane_for, level_for, list_at, list_count, slot_at,
   slot_for, slots_per_wheel, start_of, wheel_count,
 }
 
@@ -18,20 +19,11 @@ pub type Tick = slots.Tick
 // Records are linked by 32-bit indexes, and index 0 stands for the end of a list.
 pub type Capacity = Int where 0 <= it <= 0xffff_ffff
 
-// This record never holds a timer. Its links may be written, which saves testing for a list's end.
-const no_record: u32 = 0
-
-// A record counts the timers that it has held, and stops at this generation. From then on, each of
-// its timers gets a serial number instead.
-const worn_out = (1 << 20) - 1
-
-type Generation = u32 where it <= worn_out
-
 // Names one timer. Once that has fired or been cancelled, the handle finds nothing, for good.
 // Nothing ties a handle to its wheel, so use it only with the one that it came from.
 pub type Handle {
   // This has the record's index in its low 32 bits, and its generation above them. If it's
-  // negative, it's a serial number with its bits flipped.
+  // negative, the record is worn out, and it's a serial number with its bits flipped.
   code: Int where it < worn_out << 32,
 }
 
@@ -50,10 +42,6 @@ Refusal is Shown {
   }
 }
 
-// A record with an event is a waiting timer, and is in a list of a slot that its due tick falls in.
-// One with none is in the free list, which only uses `next`.
-type Record<T: Owned> { due: Tick, generation: Generation, next: u32, previous: u32, event: T? }
-
 // The two records on either side of a timer that was cancelled.
 type Gap { previous: u32 = no_record, next: u32 = no_record }
 
@@ -63,6 +51,8 @@ pub type Wheel<T: Owned> {
   pub readonly size: Size,
   records: List<Record<T>>,
   first_free: u32,
+  // The due tick of each record whose stamp says that it's distant.
+  distant_dues: List<Tick>,
   serials: Serials,
   // The first record of each list.
   heads: Box<[u32; list_count]>,
@@ -81,9 +71,9 @@ pub type Wheel<T: Owned> {
 pub fn Wheel.new(capacity: Capacity, now: Tick = 0) -> Wheel<T> {
   // Zeros that are allocated first are the likeliest to get fresh pages, which cost nothing yet.
   serials = Serials.new(u32(capacity))
+  distant_dues: List<Tick> = List.filled(capacity + 1, 0)
   records = List.filled_by(capacity + 1, index => {
-    next = if index < capacity { u32(index + 1) } else { no_record }
-    Record<T> { due: 0, generation: 0, next, previous: no_record, event: none }
+    Record<T>.free(next: if index < capacity { u32(index + 1) } else { no_record })
   })
 
   Wheel {
@@ -91,6 +81,7 @@ pub fn Wheel.new(capacity: Capacity, now: Tick = 0) -> Wheel<T> {
     size: 0,
     records,
     first_free: if capacity > 0 { 1 } else { no_record },
+    distant_dues,
     serials,
     heads: Box.of([no_record; list_count]),
     stops: [SlotSet.new(); wheel_count],
@@ -133,16 +124,19 @@ pub fn Wheel.schedule_at(edit self, due: Int, take event: T) -> ignorable Handle
   if @is_full() { fail :full }
 
   index = @first_free
+  delay = due - @now
+  if delay >= distant_delay { @distant_dues[index] = due }
+
   edit record = @records[index]
-  @first_free = record.next
-  record.due = due
-  generation = min(record.generation + 1, worn_out)
-  record.generation = generation
+  @first_free = record.links.next()
+  generation = min(record.stamp.generation() + 1, worn_out)
+  record.stamp.set(due, delay >= distant_delay, generation)
   record.event = event
   @size += 1
-  @link(index, due)
+  @link(index, slot_for(due, delay))
+
   if generation == worn_out { return Handle { code: ~@serials.issue(index) } }
-  Handle { code: (Int(generation) << 32) | Int(index) }
+  Handle { code: (generation << 32) | Int(index) }
 }
 
 // Schedules an event for `delay` ticks from now.
@@ -160,7 +154,12 @@ pub fn Wheel.schedule_after(edit self, delay: Int, take event: T) -> ignorable H
 }
 
 // Returns the tick that a timer is due on, or none if it has fired or been cancelled.
-pub fn Wheel.due_tick(self, handle: Handle) -> Tick? { @records[try @find(handle)].due }
+pub fn Wheel.due_tick(self, handle: Handle) -> Tick? { @due_of(try @find(handle)) }
+
+fn Wheel.due_of(self, index: u32) -> Tick {
+  stamp = @records[index].stamp
+  if stamp.is_distant() { @distant_dues[index] } else { @now + stamp.delay(@now) }
+}
 
 // Returns the record of a handle's timer, if it's still waiting.
 inline fn Wheel.find(self, handle: Handle) -> u32? {
@@ -171,7 +170,7 @@ inline fn Wheel.find(self, handle: Handle) -> u32? {
   }
 
   record = try @records.get(index)
-  if Int(record.generation) == generation and record.event is not none { index } else { none }
+  if record.stamp.generation() == generation and record.event is not none { index } else { none }
 }
 
 // Cancels a timer and returns its event, or returns none if it has fired or been cancelled.
@@ -188,7 +187,7 @@ pub fn Wheel.cancel(edit self, handle: Handle) -> ignorable T? {
   }
 
   index = try @find(handle)
-  @unlink(index, @records[index].due)
+  @unlink(index)
   @release(index)
 }
 
@@ -227,7 +226,7 @@ pub fn Wheel.fire_next(edit self, until: Int) -> T? {
     }
 
     // The next record isn't in the cache yet, so it's left with a `previous` that's out of date.
-    next = @records[index].next
+    next = @records[index].links.next()
     head = next
     @records.prefetch(next)
     next_turn = if next == no_record { 0 } else { (@turns ^ other_turns) << lane_count }
@@ -301,31 +300,35 @@ fn Wheel.cascade(edit self, level: Level) {
   while cursors.any(cursor => cursor != no_record) {
     for edit cursor in cursors {
       if cursor == no_record { continue }
-      index = replace(edit cursor, @records[cursor].next)
+      index = replace(edit cursor, @records[cursor].links.next())
       @records.prefetch(cursor)
-      @link(index, @records[index].due)
+      if level == 1 {
+        @link(index, @records[index].stamp.finest_digit())
+      } else {
+        due = @due_of(index)
+        @link(index, slot_for(due, due - @now))
+      }
     }
   }
 }
 
-// Puts a timer at the front of the list that it belongs in.
-inline fn Wheel.link(edit self, index: u32, due: Tick) {
-  slot = slot_for(due, due - @now)
+// Puts a timer at the front of one of a slot's lists.
+inline fn Wheel.link(edit self, index: u32, slot: Slot) {
   next = replace(edit @heads[list_at(slot, lane_for(index))], index)
-  edit record = @records[index]
-  record.next = next
-  record.previous = no_record
-  @records[next].previous = index
+  @records[index].links.put_before(next)
+  @records[next].links.set_previous(index)
 
   edit stops = @stops[slot / slots_per_wheel]
   if not stops.has(slot % slots_per_wheel) { stops.add(slot % slots_per_wheel) }
 }
 
 // Takes a timer out of its list, which may leave a gap there.
-inline fn Wheel.unlink(edit self, index: u32, due: Tick) {
+inline fn Wheel.unlink(edit self, index: u32) {
   @close_gap()
-  gap = Gap { previous: @records[index].previous, next: @records[index].next }
-  if gap.previous == no_record or due == @now { return @unlink_at_once(index, due, gap) }
+  record = @records[index]
+  gap = Gap { previous: record.links.previous(), next: record.links.next() }
+  may_be_due = record.stamp.delay(@now) == 0
+  if gap.previous == no_record or may_be_due { return @unlink_at_once(index, gap) }
 
   @records.prefetch(gap.previous)
   @records.prefetch(gap.next)
@@ -333,13 +336,14 @@ inline fn Wheel.unlink(edit self, index: u32, due: Tick) {
 }
 
 // Unlinks a timer that may be first in its list, or whose list is being fired.
-fn Wheel.unlink_at_once(edit self, index: u32, due: Tick, gap: Gap) {
+fn Wheel.unlink_at_once(edit self, index: u32, gap: Gap) {
   // A record doesn't say which wheel it's in, so each is tried.
+  due = @due_of(index)
   for level in level_for(due - @now)..wheel_count {
     edit head = @heads[list_at(slot_at(due, level), lane_for(index))]
     if head == index {
       head = gap.next
-      @records[gap.next].previous = no_record
+      @records[gap.next].links.set_previous(no_record)
       return
     }
   }
@@ -350,15 +354,15 @@ fn Wheel.unlink_at_once(edit self, index: u32, due: Tick, gap: Gap) {
 
 inline fn Wheel.close_gap(edit self) {
   gap = replace(edit @gap, Gap {})
-  @records[gap.previous].next = gap.next
-  @records[gap.next].previous = gap.previous
+  @records[gap.previous].links.set_next(gap.next)
+  @records[gap.next].links.set_previous(gap.previous)
 }
 
 // Frees the record of a timer that has left its list, and returns its event.
 inline fn Wheel.release(edit self, index: u32) -> T {
   edit record = @records[index]
   event = record.event.take() else panic("only a waiting timer is released")
-  record.next = replace(edit @first_free, index)
+  record.links.set_next(replace(edit @first_free, index))
   @size -= 1
   event
 }
@@ -367,7 +371,7 @@ inline fn Wheel.release(edit self, index: u32) -> T {
 pub spec fn Wheel.has_issued(self, handle: Handle) -> Bool {
   if handle.code < 0 { return @serials.has_issued(~handle.code) }
   @records.get(u32.wrap(handle.code)) is some(record)
-    and handle.code >> 32 <= Int(record.generation)
+    and handle.code >> 32 <= record.stamp.generation()
 }
 
 // Whether a handle's timer has fired or been cancelled.

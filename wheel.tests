@@ -26,6 +26,19 @@ test "a timer beside the edge of any wheel is neither early nor late" {
   expect fire_all(edit wheel, due) == [(due, 7)]
 }
 
+test "a timer keeps its due tick on either side of the longest delay that its record holds" {
+  now = each(0, 1, distant_delay - 1, 1 << 50)
+  due = now + distant_delay * each(1, 2, 1 << 20) + each(-1, 0, 1)
+  var wheel = Wheel<Int>.new(1, now)
+  wheel.cancel(wheel.schedule_at(Int.max_value(), 0))  // This leaves a distant tick behind.
+  handle = wheel.schedule_at(due, 7)
+  for until in [now, now + 1, due - (1 << 20), due - 1] {
+    expect wheel.fire_next(until) is none and wheel.due_tick(handle) == due
+  }
+
+  expect fire_all(edit wheel, Int.max_value()) == [(due, 7)]
+}
+
 test "the last tick can be reached, and nothing beyond it" {
   var wheel = Wheel<Int>.new(2, now: 1)
   expect wheel.schedule_after(Int.max_value(), 1) fails :beyond_last_tick
@@ -95,7 +108,7 @@ test "a timer can be cancelled at any stage of its cascade" {
 
 // Has each record wear out on one of its next few timers.
 fn Wheel.age(edit self) {
-  for index, edit record in @records { record.generation = u32(worn_out - 1 - index % 3) }
+  for index, edit record in @records { record.stamp.set(0, false, worn_out - 1 - index % 3) }
 }
 
 test "an old handle can't cancel the timers that reuse its record, even as that wears out" {
@@ -114,7 +127,7 @@ test "an old handle can't cancel the timers that reuse its record, even as that 
     old_handles.push(handle)
   }
 
-  expect wheel.records[1].generation == worn_out
+  expect wheel.records[1].stamp.generation() == worn_out
 }
 
 test "a wheel whose records wear out agrees with a plain list" (seed: u32) {
