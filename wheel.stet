@@ -217,8 +217,9 @@ pub fn Wheel.fire_next(edit self, until: Int) -> T? {
 
   while @turns != 0 or @find_turns(until) {
     turn = @turns.trailing_zeros()
-    other_turns = @turns & (@turns - 1)
-    edit head = @heads[list_at(slot_at(@now, 0), turn % lane_count)]
+    lane = turn % lane_count
+    other_turns = (@turns & (@turns - 1)) >> (turn & lane_count)
+    edit head = @heads[list_at(slot_at(@now, 0), lane)]
     index = head
     if index == no_record {
       @turns = other_turns  // The rest of this lane was cancelled.
@@ -229,8 +230,7 @@ pub fn Wheel.fire_next(edit self, until: Int) -> T? {
     next = @records[index].links.next()
     head = next
     @records.prefetch(next)
-    next_turn = if next == no_record { 0 } else { (@turns ^ other_turns) << lane_count }
-    @turns = (other_turns | next_turn) >> (turn & lane_count)
+    @turns = other_turns | (u64(next != no_record) << (lane_count + lane))
     return @release(index)
   }
 
@@ -239,7 +239,10 @@ pub fn Wheel.fire_next(edit self, until: Int) -> T? {
 
 // Moves the clock to the next tick that has a timer to fire, and gives its lanes their turns. If
 // there's none by `until`, it moves the clock there and returns false.
-fn Wheel.find_turns(edit self, until: Tick) -> Bool {
+//
+// Besides testing the lanes at once, `simd` keeps this from being inlined into a caller's loop,
+// which would then run short of registers.
+simd fn Wheel.find_turns(edit self, until: Tick) -> Bool {
   while @next_stop(until) is some(tick) {
     if tick > @now {
       @close_gap()
