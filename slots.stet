@@ -32,11 +32,14 @@ pub fn level_for(delay: Tick) -> Level { (u64(delay | 1).bit_width() - 1) / digi
 // Returns the slot of a wheel that a tick falls in.
 pub fn slot_at(tick: Tick, level: Level) -> Slot { level * slots_per_wheel + digit_of(tick, level) }
 
+// Delays below this are in the two finest wheels.
+pub const short_delay = slots_per_wheel * slots_per_wheel
+
 // Returns the slot for a timer that's due at `due`, which is `delay` ticks from now.
 pub inline fn slot_for(due: Tick, delay: Tick) -> Slot {
   tested claim result == slot_at(due, level_for(delay))
 
-  if delay >= slots_per_wheel * slots_per_wheel { return slot_at(due, level_for(delay)) }
+  if delay >= short_delay { return slot_at(due, level_for(delay)) }
 
   // Both are worked out so that the choice needs no branch, which would be hard to predict.
   (fine, coarse) = (slot_at(due, 0), slot_at(due, 1))

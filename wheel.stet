@@ -5,12 +5,12 @@
 
 pub module
 
-import ./record { Record, distant_delay, no_record, worn_out }
+import ./record { Generation, Record, distant_delay, no_record, worn_out }
 import ./serials { Serials }
 import ./slot_set { SlotSet }
 import ./slots {
-  Level, Slot, digit_bits, digit_of, lane_count, lane_for, level_for, list_at, list_count, slot_at,
-  slot_for, slots_per_wheel, start_of, wheel_count,
+  Level, Slot, digit_bits, digit_of, lane_count, lane_for, level_for, list_at, list_count,
+  short_delay, slot_at, slot_for, slots_per_wheel, start_of, wheel_count,
 }
 
 // A reading of the wheel's clock. You decide how long a tick is.
@@ -28,6 +28,10 @@ pub type Handle {
 }
 
 Handle is Equal
+
+fn Handle.of(index: u32, generation: Generation) -> Handle {
+  Handle { code: (generation << 32) | Int(index) }
+}
 
 // Why a timer wasn't scheduled.
 pub type Refusal = full | in_the_past | beyond_last_tick
@@ -124,19 +128,33 @@ pub fn Wheel.schedule_at(edit self, due: Int, take event: T) -> ignorable Handle
   if @is_full() { fail :full }
 
   index = @first_free
-  delay = due - @now
-  if delay >= distant_delay { @distant_dues[index] = due }
-
   edit record = @records[index]
   @first_free = record.links.next()
-  generation = min(record.stamp.generation() + 1, worn_out)
-  record.stamp.set(due, delay >= distant_delay, generation)
   record.event = event
   @size += 1
+
+  delay = due - @now
+  generation = record.stamp.generation() + 1
+  if delay >= short_delay or generation >= worn_out { return @start_unusual(index, due) }
+  record.stamp.set(due, false, generation)
+  @link(index, slot_for(due, delay))
+  Handle.of(index, generation)
+}
+
+// Finishes scheduling a timer that has a long delay, or whose record is wearing out.
+fn Wheel.start_unusual(edit self, index: u32, due: Tick) -> Handle {
+  delay = due - @now
+  if delay >= distant_delay { @distant_dues[index] = due }
+  edit stamp = @records[index].stamp
+  generation = min(stamp.generation() + 1, worn_out)
+  stamp.set(due, delay >= distant_delay, generation)
   @link(index, slot_for(due, delay))
 
-  if generation == worn_out { return Handle { code: ~@serials.issue(index) } }
-  Handle { code: (generation << 32) | Int(index) }
+  if generation < worn_out {
+    Handle.of(index, generation)
+  } else {
+    Handle { code: ~@serials.issue(index) }
+  }
 }
 
 // Schedules an event for `delay` ticks from now.
