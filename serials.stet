@@ -16,6 +16,8 @@ pub type Serials {
   spares_taken: Size,
   block_bits: Int where 0 <= it < 63,
 }
+  claim @latest.size <= 1 << 32 and @spares_taken <= @spare_owners.size
+  claim every owner in @spare_owners { owner < @latest.size }
 
 // Makes the numbers for records whose indexes go up to `last_index`.
 pub fn Serials.new(last_index: u32) -> Serials {

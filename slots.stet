@@ -11,7 +11,9 @@ pub const slots_per_wheel = 1 << digit_bits
 
 const tick_bits = 63
 pub const wheel_count = (tick_bits + digit_bits - 1) / digit_bits
-pub const slot_count = wheel_count * slots_per_wheel
+
+// The coarsest wheel only has the slots for the bits that are left over.
+pub const slot_count = (wheel_count - 1) * slots_per_wheel + (1 << (tick_bits % digit_bits))
 
 pub type Tick = Int where it >= 0
 pub type Digit = Int where 0 <= it < slots_per_wheel

@@ -6,7 +6,7 @@ test "a timer's delay picks its wheel, and its due tick picks the slot" {
   expect slot_for(slots_per_wheel - 1, slots_per_wheel - 1) == slots_per_wheel - 1
   expect slot_for(slots_per_wheel + 5, slots_per_wheel) == slots_per_wheel + 1
   expect slot_for(slots_per_wheel + 5, slots_per_wheel - 1) == 5
-  expect slot_for(Int.max_value(), Int.max_value()) == (wheel_count - 1) * slots_per_wheel + 7
+  expect slot_for(Int.max_value(), Int.max_value()) == slot_count - 1
 }
 
 test "one tick ahead is in the finest wheel, across the edge of any other" {

@@ -9,8 +9,8 @@ import ./record { Generation, Record, distant_delay, no_record, worn_out }
 import ./serials { Serials }
 import ./slot_set { SlotSet }
 import ./slots {
-  Level, Slot, digit_bits, digit_of, lane_count, lane_for, level_for, list_at, list_count,
-  short_delay, slot_at, slot_for, slots_per_wheel, start_of, wheel_count,
+  Level, Slot, digit_bits, digit_of, lane_count, lane_for, list_at, list_count, short_delay,
+  slot_at, slot_for, slots_per_wheel, start_of, wheel_count,
 }
 
 // A reading of the wheel's clock. You decide how long a tick is.
@@ -63,6 +63,8 @@ pub type Wheel<T: Owned> {
   // For each wheel, the slots that the clock has to stop at. A slot that's been emptied stays until
   // the clock gets there, so that removing a timer needn't look at the rest of its slot.
   stops: [SlotSet; wheel_count],
+  // No stop comes before this tick, so an advance that ends sooner has nothing to look for.
+  quiet_until: Tick,
   // The lanes of the current tick fire a timer each in turn, so each has time to fetch its next
   // record. This has a bit for each lane that's left in this round, and above those, for the next.
   turns: u64,
@@ -70,6 +72,7 @@ pub type Wheel<T: Owned> {
   // later write. So they're fetched, and only joined before the links are next followed.
   gap: Gap,
 }
+  claim @distant_dues.size == @records.size
 
 // Makes a wheel with room for `capacity` timers, whose clock reads `now`.
 pub fn Wheel.new(capacity: Capacity, now: Tick = 0) -> Wheel<T> {
@@ -89,6 +92,7 @@ pub fn Wheel.new(capacity: Capacity, now: Tick = 0) -> Wheel<T> {
     serials,
     heads: Box.of([no_record; list_count]),
     stops: [SlotSet.new(); wheel_count],
+    quiet_until: now,
     turns: 0,
     gap: Gap {},
   }
@@ -227,13 +231,13 @@ pub fn Wheel.fire_next(edit self, until: Int) -> T? {
 
   // A timer only stops waiting by firing.
   tested claim every handle: Handle {
-    @due_tick(handle) == (old self).due_tick(handle)
-      or (@due_tick(handle) is none and identical(result, (old self).event_of(handle)))
+    @find(handle) == (old self).find(handle)
+      or (@find(handle) is none and identical(result, (old self).event_of(handle)))
   }
 
   if until < @now { return none }
 
-  while @turns != 0 or @find_turns(until) {
+  while @turns != 0 or (until >= @quiet_until and @find_turns(until)) {
     turn = @turns.trailing_zeros()
     lane = turn % lane_count
     other_turns = (@turns & (@turns - 1)) >> (turn & lane_count)
@@ -252,16 +256,19 @@ pub fn Wheel.fire_next(edit self, until: Int) -> T? {
     return @release(index)
   }
 
+  @now = until
   none
 }
 
-// Moves the clock to the next tick that has a timer to fire, and gives its lanes their turns. If
-// there's none by `until`, it moves the clock there and returns false.
+// Moves the clock to the next tick that has a timer to fire, and gives its lanes their turns.
+// Returns false if there's none by `until`.
 //
 // Besides testing the lanes at once, `simd` keeps this from being inlined into a caller's loop,
 // which would then run short of registers.
 simd fn Wheel.find_turns(edit self, until: Tick) -> Bool {
-  while @next_stop(until) is some(tick) {
+  while @next_stop() is some(tick) {
+    @quiet_until = tick
+    if tick > until { return false }
     if tick > @now {
       @close_gap()
       @now = tick
@@ -284,29 +291,27 @@ simd fn Wheel.find_turns(edit self, until: Tick) -> Bool {
     if turns != 0 { return true }
   }
 
-  @now = until
+  @quiet_until = Int.max_value()
   false
 }
 
-// Returns the first tick, up to `until`, at which a slot in use comes due.
-inline fn Wheel.next_stop(self, until: Tick) -> Tick? {
-  var limit = until, is_found = false
-  if @stops[0].steps_from(digit_of(@now, 0)) is some(steps) and steps <= limit - @now {
-    (limit, is_found) = (@now + steps, true)
-  }
+// Returns the first tick at which a slot in use comes due.
+inline fn Wheel.next_stop(self) -> Tick? {
+  var first: Tick? = none
+  if @stops[0].steps_from(digit_of(@now, 0)) is some(steps) { first = @now + steps }
 
   for level in 1..wheel_count {
-    // No slot of this wheel or a coarser one starts in time.
-    if (limit ^ @now) >> (level * digit_bits) == 0 { break }
+    // No slot of this wheel or a coarser one can start sooner.
+    if first is some(tick) and (tick ^ @now) >> (level * digit_bits) == 0 { break }
 
     // The clock's own slot has cascaded, so what's in it now is a whole turn away.
     next_digit = (digit_of(@now, level) + 1) % slots_per_wheel
     steps = @stops[level].steps_from(next_digit) else continue
     start = start_of(level, @now, steps + 1)
-    if start <= limit { (limit, is_found) = (start, true) }
+    first = min(start, first else start)
   }
 
-  if is_found { limit } else { none }
+  first
 }
 
 // Moves the timers of the coarse slot that the clock has just reached into finer wheels.
@@ -340,7 +345,10 @@ inline fn Wheel.link(edit self, index: u32, slot: Slot) {
   @records[next].links.set_previous(index)
 
   edit stops = @stops[slot / slots_per_wheel]
-  if not stops.has(slot % slots_per_wheel) { stops.add(slot % slots_per_wheel) }
+  if not stops.has(slot % slots_per_wheel) {
+    stops.add(slot % slots_per_wheel)
+    @quiet_until = 0
+  }
 }
 
 // Takes a timer out of its list, which may leave a gap there.
@@ -360,7 +368,7 @@ inline fn Wheel.unlink(edit self, index: u32) {
 fn Wheel.unlink_at_once(edit self, index: u32, gap: Gap) {
   // A record doesn't say which wheel it's in, so each is tried.
   due = @due_of(index)
-  for level in level_for(due - @now)..wheel_count {
+  for level in 0..wheel_count {
     edit head = @heads[list_at(slot_at(due, level), lane_for(index))]
     if head == index {
       head = gap.next
@@ -397,7 +405,7 @@ pub spec fn Wheel.has_issued(self, handle: Handle) -> Bool {
 
 // Whether a handle's timer has fired or been cancelled.
 pub spec fn Wheel.has_ended(self, handle: Handle) -> Bool {
-  @has_issued(handle) and @due_tick(handle) is none
+  @has_issued(handle) and @find(handle) is none
 }
 
 // The event that a handle's timer holds, if it's still waiting.

@@ -79,7 +79,9 @@ fn Trial.advance(edit self, edit timers: Wheel<Int>, until: Int, reactions: [Lis
 
   @now = max(@now, until)
   expect timers.now == @now and timers.size == @waiting.size
-  expect @waiting.all(timer => timer.due > until)
+  for timer in @waiting {
+    expect timer.due > until and timers.due_tick(@handles[timer.event]) == timer.due
+  }
 }
 
 fn run_trial(capacity: Size, start: Int, steps: [Step], prepare: fn(edit Wheel<Int>)) {
