@@ -7,7 +7,7 @@ pub type Call = schedule_at(Int, Int) | schedule_after(Int, Int) | cancel(Handle
 // Once a timer has stopped waiting, for any reason, its handle cancels nothing, whatever calls came
 // before or after. Returns what that cancel returned, or none if it didn't get that far.
 pub fn cancel_too_late(edit timers: Wheel<Int>, due: Int, before: [Call], after: [Call]) -> Int? {
-  tested claim result is none
+  claim result is none
 
   handle = timers.schedule_at(due, 0) catch _ { return none }
   for call in before {

@@ -46,8 +46,8 @@ pub const worn_out = (1 << (48 - generation_shift)) - 1
 pub type Generation = Int where 0 <= it <= worn_out
 
 pub inline fn Stamp.set(edit self, due: Tick, is_distant: Bool, generation: Generation) {
-  tested claim @generation() == generation and @is_distant() == is_distant
-  tested claim @low_bits() == due & due_mask
+  claim @generation() == generation and @is_distant() == is_distant
+  claim @low_bits() == due & due_mask
 
   bits = (due & due_mask) | (Int(is_distant) << due_bits) | (generation << generation_shift)
   @bytes.store_le32(0, u32.wrap(bits))

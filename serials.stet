@@ -18,6 +18,7 @@ pub type Serials {
 }
   claim @latest.size <= 1 << 32 and @spares_taken <= @spare_owners.size
   claim every owner in @spare_owners { owner < @latest.size }
+  claim every serial in @latest { serial >> @block_bits < @latest.size + @spares_taken }
 
 // Makes the numbers for records whose indexes go up to `last_index`.
 pub fn Serials.new(last_index: u32) -> Serials {
@@ -33,6 +34,15 @@ pub fn Serials.new(last_index: u32) -> Serials {
 
 // Gives a record a new number, in place of its last one.
 pub fn Serials.issue(edit self, index: u32) -> Serial {
+  claim not (old self).has_issued(result) and @has_issued(result) and @holder(result) == index
+  claim every other: Serial {
+    if (old self).has_issued(other) {
+      @has_issued(other)
+        and (@holder(other) is none
+          or (@holder(other) != index and @holder(other) == (old self).holder(other)))
+    }
+  }
+
   var serial = max(@latest[index], Int(index) << @block_bits) + 1
   if @owner(serial) != index {
     serial = (@latest.size + @spares_taken) << @block_bits

@@ -39,7 +39,7 @@ pub const short_delay = slots_per_wheel * slots_per_wheel
 
 // Returns the slot for a timer that's due at `due`, which is `delay` ticks from now.
 pub inline fn slot_for(due: Tick, delay: Tick) -> Slot {
-  tested claim result == slot_at(due, level_for(delay))
+  claim result == slot_at(due, level_for(delay))
 
   if delay >= short_delay { return slot_at(due, level_for(delay)) }
 
@@ -69,27 +69,39 @@ pub fn lane_for(index: u32) -> Lane { Int((index *% 0x9e37_79b9) >> (32 - lane_b
 
 pub fn list_at(slot: Slot, lane: Lane) -> ListNumber { slot * lane_count + lane }
 
-// The wheel relies on the facts below.
+// The wheel relies on the facts below, and on one more that slots.tests only tests: that a slot
+// comes due at the same tick until the clock reaches it.
 
-// Returns the first tick of the slot that a timer is put in.
-spec fn slot_start(due: Tick, now: Tick) -> Tick {
-  require now <= due
-
-  shift = level_for(due - now) * digit_bits
-  (due >> shift) << shift
+// Returns how many slots the clock has to pass to get to one. In a coarse wheel it has emptied the
+// slot that it's in, so that one is a whole turn away.
+spec fn steps_to(slot: Slot, now: Tick) -> Size {
+  level = slot / slots_per_wheel
+  steps = (slot - slot_at(now, level)).floor_mod(slots_per_wheel)
+  if steps == 0 and level > 0 { slots_per_wheel } else { steps }
 }
 
 // A timer's slot never comes due after the timer does. In the finest wheel they're due together.
 pub proof fn slots_are_never_late(due: Tick, now: Tick) {
   require now <= due
 
-  tested claim now <= slot_start(due, now) <= due
-  tested claim if level_for(due - now) == 0 { slot_start(due, now) == due }
+  spec slot = slot_for(due, due - now)
+  spec start = start_of(slot / slots_per_wheel, now, steps_to(slot, now))
+
+  claim now <= start <= due
+  claim if slot < slots_per_wheel { start == due }
 }
 
 // A cascade moves a timer to a finer wheel, so no timer cascades more than six times.
 pub proof fn cascades_go_down(due: Tick, now: Tick) {
-  require now <= due, level_for(due - now) > 0
+  require now <= due, slot_for(due, due - now) >= slots_per_wheel
 
-  tested claim level_for(due - slot_start(due, now)) < level_for(due - now)
+  spec slot = slot_for(due, due - now)
+  spec start = start_of(slot / slots_per_wheel, now, steps_to(slot, now))
+
+  claim slot_for(due, due - start) / slots_per_wheel < slot / slots_per_wheel
+
+  spec level = slot / slots_per_wheel
+  slots_are_never_late(due, now)
+  prove due - start < 1 << (level * digit_bits) by { cases level }
+  prove level_for(due - start) < level by { cases level }
 }

@@ -106,7 +106,7 @@ pub fn Wheel.is_full(self) -> Bool { @first_free == no_record }
 pub fn Wheel.schedule_at(edit self, due: Int, take event: T) -> ignorable Handle fails Refusal {
   claim never allocates
   claim terminates
-  tested claim if due < old @now {
+  claim if due < old @now {
     fails :in_the_past
   } else if (old self).is_full() {
     fails :full
@@ -114,17 +114,17 @@ pub fn Wheel.schedule_at(edit self, due: Int, take event: T) -> ignorable Handle
     succeeds
   }
 
-  tested claim if fails { identical(self, old self) }
-  tested claim if succeeds {
+  claim if fails { identical(self, old self) }
+  claim if succeeds {
     @due_tick(result) == due and @size == old @size + 1 and @now == old @now
   }
 
-  tested claim if succeeds { not (old self).has_issued(result) and @has_issued(result) }
-  tested claim every handle: Handle {
+  claim if succeeds { not (old self).has_issued(result) and @has_issued(result) }
+  claim every handle: Handle {
     if (old self).has_issued(handle) { @has_issued(handle) }
   }
 
-  tested claim every handle: Handle {
+  claim every handle: Handle {
     if (old self).has_ended(handle) { @has_ended(handle) }
   }
 
@@ -166,8 +166,8 @@ pub fn Wheel.schedule_after(edit self, delay: Int, take event: T) -> ignorable H
     fails Refusal {
   claim never allocates
   claim terminates
-  tested claim if fails { identical(self, old self) } else { @due_tick(result) == @now + delay }
-  tested claim every handle: Handle {
+  claim if fails { identical(self, old self) } else { @due_tick(result) == @now + delay }
+  claim every handle: Handle {
     if (old self).has_ended(handle) { @has_ended(handle) }
   }
 
@@ -199,12 +199,16 @@ inline fn Wheel.find(self, handle: Handle) -> u32? {
 pub fn Wheel.cancel(edit self, handle: Handle) -> ignorable T? {
   claim never allocates
   claim terminates
-  tested claim (result is none) == ((old self).due_tick(handle) is none)
-  tested claim if result is none { identical(self, old self) }
-  tested claim identical(result, (old self).event_of(handle))
-  tested claim @due_tick(handle) is none
-  tested claim every other: Handle { @has_issued(other) == (old self).has_issued(other) }
-  tested claim every other: Handle {
+  claim (result is none) == ((old self).due_tick(handle) is none)
+  claim if result is none { identical(self, old self) }
+  claim identical(result, (old self).event_of(handle))
+  claim @due_tick(handle) is none
+  claim every other: Handle { @has_issued(other) == (old self).has_issued(other) }
+  claim every other: Handle {
+    if (old self).has_ended(other) { @has_ended(other) }
+  }
+
+  claim every other: Handle {
     other == handle or @due_tick(other) == (old self).due_tick(other)
   }
 
@@ -226,11 +230,11 @@ pub fn Wheel.advance_to<T: Owned, E>(edit self, until: Int, fire: fn(edit Wheel<
 // back.
 pub fn Wheel.fire_next(edit self, until: Int) -> T? {
   claim never allocates
-  tested claim every handle: Handle { @has_issued(handle) == (old self).has_issued(handle) }
-  tested claim if result is none { @now == max(old @now, until) } else { @now <= until }
+  claim every handle: Handle { @has_issued(handle) == (old self).has_issued(handle) }
+  claim if result is none { @now == max(old @now, until) } else { @now <= until }
 
   // A timer only stops waiting by firing.
-  tested claim every handle: Handle {
+  claim every handle: Handle {
     @find(handle) == (old self).find(handle)
       or (@find(handle) is none and identical(result, (old self).event_of(handle)))
   }

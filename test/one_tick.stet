@@ -20,7 +20,7 @@ fn main() -> u8 {
   timers.advance_to(due, (edit _, n) => { firings[n] += 1 })
 
   Console.print("scheduling and cancelling took {cascade_start - start}")
-  Console.print("seven cascades took {firing_start - cascade_start}")
+  Console.print("six cascades took {firing_start - cascade_start}")
   Console.print("firing took {Clock.monotonic() - firing_start}")
 
   if not is_early and firings == List.filled_by(timer_count, n => Int(n % 3 != 0)) { return 0 }
