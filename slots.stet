@@ -103,5 +103,5 @@ pub proof fn cascades_go_down(due: Tick, now: Tick) {
   spec level = slot / slots_per_wheel
   slots_are_never_late(due, now)
   prove due - start < 1 << (level * digit_bits) by { cases level }
-  prove level_for(due - start) < level by { cases level }
+  prove level_for(due - start) < level
 }
