@@ -42,14 +42,22 @@ demo/main.stet is a longer example. To try it, `stet build demo/main.stet -o tmp
 - **A handle** belongs to the wheel that it came from. In another wheel it may match some other timer.
 
 ## How it works, and how fast
-There are eight wheels, one for each byte of a tick. A timer waits in the wheel of the highest byte in which its due tick differs from the clock, and cascades into a finer one when the clock reaches its slot. Each coarse slot is 16 doubly linked lists, which a cascade follows side by side so that their cache misses overlap. With an event such as `ripe(u32) | hungry(u32)`, a timer takes 32 bytes, and the wheels take 108 KB in all.
+There are seven wheels, one for each ten bits of a tick. A timer waits in the finest wheel that reaches as far as its delay, and cascades into a finer one when the clock gets to its slot. Most of the time goes to cache misses, so the design overlaps or avoids them:
+- Each slot is 8 doubly linked lists, which are cascaded and fired side by side.
+- A cancel fetches the timer's two neighbors, and leaves joining them to the next cancel or tick.
+- A handle takes 8 bytes, and a timer takes 14 plus its optional event. That's 20 for an event such as `ripe(u32) | hungry(u32)`. The wheels take 198 KB in all.
 
-| On one core of a Xeon server | Time |
-|-|-|
-| test/million.stet: a farm of a million timers, with 50 million firings and 5.6 million cancels | 3 to 5 s, and 4 to 10 ms for its slowest frame |
-| test/one_tick.stet: a million timers on one tick, a third cancelled and the rest cascading through every wheel | 42 ms |
+Another 17 bytes a timer are allocated at the start for two rare cases: a delay of 2^27 ticks or more, and a record that has held about a million timers. They start as zeros, so the system normally gives them no real memory until they're used. They may take their full size if the program has already freed large lists, such as earlier wheels.
 
-A slot cascades all at once, so an advance that reaches a crowded slot takes longer than the others.
+| On one core of a busy Xeon server | Time | Peak memory |
+|-|-|-|
+| bench/farm.stet in play: a million timers, 50 million firings and 10 million cancels, at a tick a frame | 5.3 s | 28 to 33 MB, with the game's handles |
+| The same in fast-forward, at 60 ticks a frame | 4.3 s | The same |
+| test/one_tick.stet: a million timers on one tick, a third cancelled and the rest cascading through every wheel | 70 ms | 42 MB |
+
+That machine takes about half as long when it's quiet. bench/unusual.stet times tiny, idle and sparse wheels.
+
+A slot cascades all at once, so an advance that reaches a crowded slot takes longer than the others. The slowest frame of the farm in test/million.stet takes about a millisecond.
 
 ## What's proved
 These are proved of calls that return, for a wheel of Int events. "Waiting" means that `due_tick` finds the timer.
@@ -61,6 +69,6 @@ These are proved of calls that return, for a wheel of Int events. "Waiting" mean
 - The arithmetic that picks a timer's slot never picks one that comes due after the timer, and picks a finer wheel once the clock reaches a coarse slot.
 
 ## What's only tested
-That the linked lists stay sound isn't proved, so neither is what depends on it: that each timer fires exactly once and on its due tick, that a cancelled one never fires, that scheduling disturbs no other timer, and that `is_full()` is true just when the wheel is at its capacity. tests/model.tests checks those against a plain list, with timers added and cancelled during firings, and the two programs in test/ check the firings of a million timers. Constant time isn't proved either: scheduling and cancelling simply have no loops.
+That the linked lists stay sound isn't proved, so neither is what depends on it: that each timer fires exactly once and on its due tick, that a cancelled one never fires, that scheduling disturbs no other timer, that advancing leaves the other timers' due ticks alone, that the clock stops at each slot in use, and that `is_full()` is true just when the wheel is at its capacity. tests/model.tests checks those against a plain list, with timers added and cancelled during firings, and three of the programs in test/ check the firings of a million timers. Constant time isn't proved either: scheduling has no loop, and cancelling has one over the seven wheels.
 
 Indexes and sums that aren't proved safe are checked at run time.
