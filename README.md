@@ -45,7 +45,7 @@ demo/main.stet is a longer example. To try it, `stet build demo/main.stet -o tmp
 There are seven wheels, one for each ten bits of a tick. A timer waits in the finest wheel that reaches as far as its delay, and cascades into a finer one when the clock gets to its slot. Most of the time goes to cache misses, so the design overlaps or avoids them:
 - Each slot is 8 doubly linked lists, which are cascaded and fired side by side.
 - A cancel fetches the timer's two neighbors, and leaves joining them to the next cancel or tick.
-- A handle takes 8 bytes, and a timer takes 14 plus its optional event. That's 20 for an event such as `ripe(u32) | hungry(u32)`. The wheels take 198 KB in all.
+- A handle takes 8 bytes, and a timer takes 14 plus its optional event. That's 19 for an event such as `ripe(u32) | hungry(u32)`, and 20 for a record of a kind and a u32. The wheels take 198 KB in all.
 
 Another 17 bytes a timer are allocated at the start for two rare cases: a delay of 2^27 ticks or more, and a record that has held about a million timers. They start as zeros, so the system normally gives them no real memory until they're used. They may take their full size if the program has already freed large lists, such as earlier wheels.
 
