@@ -132,6 +132,7 @@ test "an old handle can't cancel the timers that reuse its record, even as that 
 
 test "a wheel whose records wear out agrees with a plain list" (seed: u32) {
   model.run_crowded(seed, (edit wheel) => wheel.age())
+  model.run_interrupted(seed, (edit wheel) => wheel.age())
 }
 
 test "a handle from a larger wheel finds nothing beyond this one's records" {

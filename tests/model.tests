@@ -19,22 +19,47 @@ type Span { power: Power, offset: Offset }
 type Power = Int where 0 <= it <= 62
 type Offset = Int where -2 <= it <= 2
 
-// A cancel counts back from the newest handle, whether or not its timer is still waiting.
-type Change = schedule(Span) | cancel(Size)
+type Step =
+  | schedule(Span)
+  // This is for a tick on the clock, which may have passed.
+  | schedule_at(Span)
+  // This adds a timer to the tick of one that's waiting.
+  | join(Size)
+  // This counts back from the newest handle, whether or not its timer is still waiting.
+  | cancel(Size)
+  // This picks one of the timers that are due first, so it often finds their tick half fired.
+  | cancel_soonest(Size)
+  | fire_next(Span)
+  // The firings of an advance take turns at its reactions.
+  | advance(Span, List<Reaction>)
 
-// The firings of an advance take turns at its lists of changes.
-type Step = change(Change) | advance(Span, List<List<Change>>)
+// What a firing does. It can take any step, even another advance, and then it may fail.
+type Reaction { steps: List<Step>, is_failure: Bool = false }
+
+data Storm {}
 
 fn Span.ticks(self) -> Int { (1 << @power) + @offset }
 
-fn Trial.change(edit self, edit timers: Wheel<Int>, change: Change) {
-  match change {
+fn Trial.step(edit self, edit timers: Wheel<Int>, step: Step) {
+  match step {
     :schedule(span) => @schedule(edit timers, span.ticks())
+    :schedule_at(span) => @schedule_at(edit timers, span.ticks())
+    :join(pick) => if @waiting.size > 0 {
+      @schedule_at(edit timers, @waiting[pick % @waiting.size].due)
+    }
     :cancel(back) => if @handles.size > 0 {
       @cancel(edit timers, @handles.size - 1 - back % @handles.size)
     }
+    :cancel_soonest(pick) => if @waiting.map(timer => timer.due).min() is some(due) {
+      soonest = @waiting.filter(timer => timer.due == due)
+      @cancel(edit timers, soonest[pick % soonest.size].event)
+    }
+    // The clock ends at the largest Int.
+    :fire_next(span) => @fire_next(edit timers, @now.saturating_add(span.ticks()))
+    :advance(span, reactions) => @advance(edit timers, @now.saturating_add(span.ticks()), reactions)
   }
 
+  expect timers.now == @now
   expect timers.size == @waiting.size and timers.is_full() == (@waiting.size == @capacity)
 }
 
@@ -52,6 +77,18 @@ fn Trial.schedule(edit self, edit timers: Wheel<Int>, delay: Int) {
   }
 }
 
+fn Trial.schedule_at(edit self, edit timers: Wheel<Int>, due: Int) {
+  event = @handles.size
+  if due < @now {
+    expect timers.schedule_at(due, event) fails :in_the_past
+  } else if @waiting.size == @capacity {
+    expect timers.schedule_at(due, event) fails :full
+  } else {
+    @handles.push(timers.schedule_at(due, event))
+    @waiting.push(Timer { event, due })
+  }
+}
+
 fn Trial.cancel(edit self, edit timers: Wheel<Int>, event: Int) {
   timer = @take_timer(event)
   expect timers.due_tick(@handles[event]) == timer?.due
@@ -62,40 +99,56 @@ fn Trial.take_timer(edit self, event: Int) -> Timer? {
   @waiting.remove(try @waiting.find_where(timer => timer.event == event))
 }
 
-fn Trial.advance(edit self, edit timers: Wheel<Int>, until: Int, reactions: [List<Change>]) {
-  var firings = 0
-  timers.advance_to(until, (edit lent, event) => {
-    timer = @take_timer(event) else panic("timer {event} fired when it wasn't waiting")
-    expect lent.now == timer.due and @now <= timer.due <= until
-    expect @waiting.all(other => other.due >= timer.due)
-    @now = timer.due
-
-    if reactions.get(firings) is some(changes) {
-      for change in changes { @change(edit lent, change) }
-    }
-
-    firings += 1
-  })
-
-  @now = max(@now, until)
-  expect timers.now == @now and timers.size == @waiting.size
-  for timer in @waiting {
-    expect timer.due > until and timers.due_tick(@handles[timer.event]) == timer.due
+fn Trial.fire_next(edit self, edit timers: Wheel<Int>, until: Int) {
+  match timers.fire_next(until) {
+    some(event) => @check_firing(timers, until, event)
+    none => @check_arrival(timers, until)
   }
+}
+
+fn Trial.advance(edit self, edit timers: Wheel<Int>, until: Int, reactions: [Reaction]) {
+  var firings = 0, has_failed = false
+  timers.advance_to(until, (edit lent, event) => {
+    expect not has_failed
+    @check_firing(lent, until, event)
+    firings += 1
+    reaction = reactions.get(firings - 1) else return
+    for step in reaction.steps { @step(edit lent, step) }
+    has_failed = reaction.is_failure
+    if has_failed { fail Storm {} }
+  }) catch Storm {} {
+    return @check_waiting(timers)
+  }
+
+  expect not has_failed
+  @check_arrival(timers, until)
+}
+
+// Checks that a timer's firing was the next thing to happen.
+fn Trial.check_firing(edit self, timers: Wheel<Int>, until: Int, event: Int) {
+  timer = @take_timer(event) else panic("timer {event} fired when it wasn't waiting")
+  expect timers.now == timer.due and @now <= timer.due <= until
+  expect @waiting.all(other => other.due >= timer.due)
+  expect timers.due_tick(@handles[event]) is none
+  @now = timer.due
+}
+
+// Checks that the clock has got to `until`, and has left no timer behind.
+fn Trial.check_arrival(edit self, timers: Wheel<Int>, until: Int) {
+  @now = max(@now, until)
+  expect @waiting.all(timer => timer.due > until)
+  @check_waiting(timers)
+}
+
+fn Trial.check_waiting(self, timers: Wheel<Int>) {
+  expect timers.now == @now and timers.size == @waiting.size
+  for timer in @waiting { expect timers.due_tick(@handles[timer.event]) == timer.due }
 }
 
 fn run_trial(capacity: Size, start: Int, steps: [Step], prepare: fn(edit Wheel<Int>)) {
   var timers = Wheel<Int>.new(capacity, start), trial = Trial { capacity, now: start }
   prepare(edit timers)
-  for step in steps {
-    match step {
-      :change(change) => trial.change(edit timers, change)
-      :advance(span, reactions) => {
-        // The clock ends at the largest Int.
-        trial.advance(edit timers, trial.now.saturating_add(span.ticks()), reactions)
-      }
-    }
-  }
+  for step in steps { trial.step(edit timers, step) }
 
   // Whatever is left has to fire, and then every handle is stale.
   trial.advance(edit timers, Int.max_value(), [])
@@ -115,15 +168,55 @@ pub fn run_crowded(seed: u32, prepare: fn(edit Wheel<Int>)) {
   var rng = random.new(seed)
   top_power = [3, 13, 26, 40][rng.below(4)]
   steps = List.filled_by(1500, _ => {
-    if rng.below(20) > 0 { return Step.change(random_change(edit rng, top_power)) }
-    reactions = List.filled_by(10, _ => List.filled_by(3, _ => random_change(edit rng, top_power)))
+    if rng.below(20) > 0 { return random_change(edit rng, top_power) }
+    reactions = List.filled_by(10, _ => {
+      Reaction { steps: List.filled_by(3, _ => random_change(edit rng, top_power)) }
+    })
+
     :advance(random_span(edit rng, top_power - 1), reactions)
   })
 
   run_trial([10, 300][rng.below(2)], rng.below(1 << 50), steps, prepare)
 }
 
-fn random_change(edit rng: random.Rng, top_power: Int) -> Change {
+test "a run that keeps stopping partway through a tick agrees with a plain list" (seed: u32) {
+  run_interrupted(seed, (edit _) => {})
+}
+
+// Puts dozens of timers on each of a few ticks, so that they share lists. Those are then changed
+// while they're half fired, between calls and from within firings.
+pub fn run_interrupted(seed: u32, prepare: fn(edit Wheel<Int>)) {
+  var rng = random.new(seed)
+  top_power = [1, 11, 21, 40][rng.below(4)]
+  steps = List.filled_by(1200, at => {
+    if at % 200 >= 100 { return random_step(edit rng, top_power, depth: 2) }
+    if at % 50 == 0 { :schedule(random_span(edit rng, top_power)) } else { :join(rng.below(200)) }
+  })
+
+  run_trial([40, 200][rng.below(2)], rng.below(1 << 50), steps, prepare)
+}
+
+// `depth` is how many advances may be under way at once.
+fn random_step(edit rng: random.Rng, top_power: Int, depth: Int) -> Step {
+  match rng.below(if depth > 0 { 10 } else { 9 }) {
+    0 => random_change(edit rng, top_power)
+    1 => :schedule(Span { power: 0, offset: -1 })  // This is for the current tick.
+    2 => :join(rng.below(200))
+    3..=5 => :cancel_soonest(rng.below(200))
+    6..=8 => :fire_next(random_span(edit rng, top_power))
+    else => {
+      span = random_span(edit rng, top_power)
+      :advance(span, List.filled_by(8, _ => random_reaction(edit rng, top_power, depth - 1)))
+    }
+  }
+}
+
+fn random_reaction(edit rng: random.Rng, top_power: Int, depth: Int) -> Reaction {
+  steps = List.filled_by(rng.below(4), _ => random_step(edit rng, top_power, depth))
+  Reaction { steps, is_failure: rng.below(3) == 0 }
+}
+
+fn random_change(edit rng: random.Rng, top_power: Int) -> Step {
   if rng.below(3) > 0 {
     :schedule(random_span(edit rng, top_power))
   } else {
