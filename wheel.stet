@@ -7,11 +7,11 @@ pub module
 
 import ./record { Generation, Record, distant_delay, no_record, worn_out }
 import ./serials { Serials }
-import ./slot_set { SlotSet }
 import ./slots {
-  Level, Slot, digit_bits, digit_of, lane_count, lane_for, list_at, list_count, short_delay,
-  slot_at, slot_for, slots_per_wheel, start_of, wheel_count,
+  Level, Slot, digit_of, lane_count, lane_for, list_at, list_count, short_delay, slot_at, slot_for,
+  wheel_count,
 }
+import ./stops { Stops }
 
 // A reading of the wheel's clock. You decide how long a tick is.
 pub type Tick = slots.Tick
@@ -60,11 +60,7 @@ pub type Wheel<T: Owned> {
   serials: Serials,
   // The first record of each list.
   heads: Box<[u32; list_count]>,
-  // For each wheel, the slots that the clock has to stop at. A slot that's been emptied stays until
-  // the clock gets there, so that removing a timer needn't look at the rest of its slot.
-  stops: [SlotSet; wheel_count],
-  // No stop comes before this tick, so an advance that ends sooner has nothing to look for.
-  quiet_until: Tick,
+  stops: Stops,
   // The lanes of the current tick fire a timer each in turn, so each has time to fetch its next
   // record. This has a bit for each lane that's left in this round, and above those, for the next.
   turns: u64,
@@ -91,8 +87,7 @@ pub fn Wheel.new(capacity: Capacity, now: Tick = 0) -> Wheel<T> {
     distant_dues,
     serials,
     heads: Box.of([no_record; list_count]),
-    stops: [SlotSet.new(); wheel_count],
-    quiet_until: now,
+    stops: Stops.new(),
     turns: 0,
     gap: Gap {},
   }
@@ -241,7 +236,7 @@ pub fn Wheel.fire_next(edit self, until: Int) -> T? {
 
   if until < @now { return none }
 
-  while @turns != 0 or (until >= @quiet_until and @find_turns(until)) {
+  while @turns != 0 or (until >= @stops.quiet_until and @find_turns(until)) {
     turn = @turns.trailing_zeros()
     lane = turn % lane_count
     other_turns = (@turns & (@turns - 1)) >> (turn & lane_count)
@@ -270,20 +265,19 @@ pub fn Wheel.fire_next(edit self, until: Int) -> T? {
 // Besides testing the lanes at once, `simd` keeps this from being inlined into a caller's loop,
 // which would then run short of registers.
 simd fn Wheel.find_turns(edit self, until: Tick) -> Bool {
-  while @next_stop() is some(tick) {
-    @quiet_until = tick
+  while @stops.find_first(@now) is some(tick) {
     if tick > until { return false }
     if tick > @now {
       @close_gap()
       @now = tick
       for level in 1..wheel_count {
         if digit_of(tick, level - 1) != 0 { break }
-        if @stops[level].has(digit_of(tick, level)) { @cascade(level) }
+        if @stops.has(slot_at(tick, level)) { @cascade(level) }
       }
     }
 
-    if not @stops[0].has(digit_of(tick, 0)) { continue }
-    @stops[0].remove(digit_of(tick, 0))
+    if not @stops.has(slot_at(tick, 0)) { continue }
+    @stops.remove(slot_at(tick, 0))
     var turns: u64 = 0
     for lane in 0..lane_count {
       head = @heads[list_at(slot_at(tick, 0), lane)]
@@ -295,32 +289,12 @@ simd fn Wheel.find_turns(edit self, until: Tick) -> Bool {
     if turns != 0 { return true }
   }
 
-  @quiet_until = Int.max_value()
   false
-}
-
-// Returns the first tick at which a slot in use comes due.
-inline fn Wheel.next_stop(self) -> Tick? {
-  var first: Tick? = none
-  if @stops[0].steps_from(digit_of(@now, 0)) is some(steps) { first = @now + steps }
-
-  for level in 1..wheel_count {
-    // No slot of this wheel or a coarser one can start sooner.
-    if first is some(tick) and (tick ^ @now) >> (level * digit_bits) == 0 { break }
-
-    // The clock's own slot has cascaded, so what's in it now is a whole turn away.
-    next_digit = (digit_of(@now, level) + 1) % slots_per_wheel
-    steps = @stops[level].steps_from(next_digit) else continue
-    start = start_of(level, @now, steps + 1)
-    first = min(start, first else start)
-  }
-
-  first
 }
 
 // Moves the timers of the coarse slot that the clock has just reached into finer wheels.
 fn Wheel.cascade(edit self, level: Level) {
-  @stops[level].remove(digit_of(@now, level))
+  @stops.remove(slot_at(@now, level))
   var cursors = [no_record; lane_count]
   for lane, edit cursor in cursors {
     cursor = replace(edit @heads[list_at(slot_at(@now, level), lane)], no_record)
@@ -347,12 +321,7 @@ inline fn Wheel.link(edit self, index: u32, slot: Slot) {
   next = replace(edit @heads[list_at(slot, lane_for(index))], index)
   @records[index].links.put_before(next)
   @records[next].links.set_previous(index)
-
-  edit stops = @stops[slot / slots_per_wheel]
-  if not stops.has(slot % slots_per_wheel) {
-    stops.add(slot % slots_per_wheel)
-    @quiet_until = 0
-  }
+  @stops.add(slot)
 }
 
 // Takes a timer out of its list, which may leave a gap there.

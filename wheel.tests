@@ -1,3 +1,4 @@
+import ./slots { digit_bits }
 import ./tests/model
 
 // Fires all that's due by `until`, and lists each event after the tick that it fired on.
