@@ -5,11 +5,11 @@
 
 pub module
 
-import ./record { Generation, Record, distant_delay, no_record, worn_out }
+import ./lists { Lists }
+import ./record { Generation, distant_delay, no_record, worn_out }
 import ./serials { Serials }
 import ./slots {
-  Level, Slot, digit_of, lane_count, lane_for, list_at, list_count, short_delay, slot_at, slot_for,
-  wheel_count,
+  Level, Slot, digit_of, lane_count, lane_for, list_at, short_delay, slot_at, slot_for, wheel_count,
 }
 import ./stops { Stops }
 
@@ -46,56 +46,33 @@ Refusal is Shown {
   }
 }
 
-// The two records on either side of a timer that was cancelled.
-type Gap { previous: u32 = no_record, next: u32 = no_record }
-
 pub type Wheel<T: Owned> {
   pub readonly now: Tick,
   // The number of timers that are waiting.
   pub readonly size: Size,
-  records: List<Record<T>>,
-  first_free: u32,
+  lists: Lists<T>,
   // The due tick of each record whose stamp says that it's distant.
   distant_dues: List<Tick>,
   serials: Serials,
-  // The first record of each list.
-  heads: Box<[u32; list_count]>,
   stops: Stops,
   // The lanes of the current tick fire a timer each in turn, so each has time to fetch its next
   // record. This has a bit for each lane that's left in this round, and above those, for the next.
   turns: u64,
-  // The last cancel's neighbors are seldom in the cache, and writing to them would hold up every
-  // later write. So they're fetched, and only joined before the links are next followed.
-  gap: Gap,
 }
-  claim @distant_dues.size == @records.size
+  claim @distant_dues.size == @lists.records.size
 
 // Makes a wheel with room for `capacity` timers, whose clock reads `now`.
 pub fn Wheel.new(capacity: Capacity, now: Tick = 0) -> Wheel<T> {
   // Zeros that are allocated first are the likeliest to get fresh pages, which cost nothing yet.
   serials = Serials.new(u32(capacity))
   distant_dues: List<Tick> = List.filled(capacity + 1, 0)
-  records = List.filled_by(capacity + 1, index => {
-    Record<T>.free(next: if index < capacity { u32(index + 1) } else { no_record })
-  })
-
-  Wheel {
-    now,
-    size: 0,
-    records,
-    first_free: if capacity > 0 { 1 } else { no_record },
-    distant_dues,
-    serials,
-    heads: Box.of([no_record; list_count]),
-    stops: Stops.new(),
-    turns: 0,
-    gap: Gap {},
-  }
+  lists = Lists<T>.new(u32(capacity))
+  Wheel { now, size: 0, lists, distant_dues, serials, stops: Stops.new(), turns: 0 }
 }
 
-pub fn Wheel.capacity(self) -> Size { @records.size - 1 }
+pub fn Wheel.capacity(self) -> Size { @lists.records.size - 1 }
 
-pub fn Wheel.is_full(self) -> Bool { @first_free == no_record }
+pub fn Wheel.is_full(self) -> Bool { @lists.first_free == no_record }
 
 // Schedules an event for the tick `due`, which may be the current one.
 pub fn Wheel.schedule_at(edit self, due: Int, take event: T) -> ignorable Handle fails Refusal {
@@ -126,16 +103,13 @@ pub fn Wheel.schedule_at(edit self, due: Int, take event: T) -> ignorable Handle
   if due < @now { fail :in_the_past }
   if @is_full() { fail :full }
 
-  index = @first_free
-  edit record = @records[index]
-  @first_free = record.links.next()
-  record.event = event
+  index = @lists.acquire(event)
   @size += 1
 
   delay = due - @now
-  generation = record.stamp.generation() + 1
+  generation = @lists.records[index].stamp.generation() + 1
   if delay >= short_delay or generation >= worn_out { return @start_unusual(index, due) }
-  record.stamp.set(due, false, generation)
+  @lists.stamp(index, due, false, generation)
   @link(index, slot_for(due, delay))
   Handle.of(index, generation)
 }
@@ -144,9 +118,8 @@ pub fn Wheel.schedule_at(edit self, due: Int, take event: T) -> ignorable Handle
 fn Wheel.start_unusual(edit self, index: u32, due: Tick) -> Handle {
   delay = due - @now
   if delay >= distant_delay { @distant_dues[index] = due }
-  edit stamp = @records[index].stamp
-  generation = min(stamp.generation() + 1, worn_out)
-  stamp.set(due, delay >= distant_delay, generation)
+  generation = min(@lists.records[index].stamp.generation() + 1, worn_out)
+  @lists.stamp(index, due, delay >= distant_delay, generation)
   @link(index, slot_for(due, delay))
 
   if generation < worn_out {
@@ -174,7 +147,7 @@ pub fn Wheel.schedule_after(edit self, delay: Int, take event: T) -> ignorable H
 pub fn Wheel.due_tick(self, handle: Handle) -> Tick? { @due_of(try @find(handle)) }
 
 fn Wheel.due_of(self, index: u32) -> Tick {
-  stamp = @records[index].stamp
+  stamp = @lists.records[index].stamp
   if stamp.is_distant() { @distant_dues[index] } else { @now + stamp.delay(@now) }
 }
 
@@ -186,7 +159,7 @@ inline fn Wheel.find(self, handle: Handle) -> u32? {
     (u32.wrap(handle.code), handle.code >> 32)
   }
 
-  record = try @records.get(index)
+  record = try @lists.records.get(index)
   if record.stamp.generation() == generation and record.event is not none { index } else { none }
 }
 
@@ -240,18 +213,14 @@ pub fn Wheel.fire_next(edit self, until: Int) -> T? {
     turn = @turns.trailing_zeros()
     lane = turn % lane_count
     other_turns = (@turns & (@turns - 1)) >> (turn & lane_count)
-    edit head = @heads[list_at(slot_at(@now, 0), lane)]
-    index = head
-    if index == no_record {
+    list = list_at(slot_at(@now, 0), lane)
+    if @lists.first(list) == no_record {
       @turns = other_turns  // The rest of this lane was cancelled.
       continue
     }
 
-    // The next record isn't in the cache yet, so it's left with a `previous` that's out of date.
-    next = @records[index].links.next()
-    head = next
-    @records.prefetch(next)
-    @turns = other_turns | (u64(next != no_record) << (lane_count + lane))
+    index = @lists.pop(list)
+    @turns = other_turns | (u64(@lists.first(list) != no_record) << (lane_count + lane))
     return @release(index)
   }
 
@@ -268,7 +237,7 @@ simd fn Wheel.find_turns(edit self, until: Tick) -> Bool {
   while @stops.find_first(@now) is some(tick) {
     if tick > until { return false }
     if tick > @now {
-      @close_gap()
+      @lists.close_gap()
       @now = tick
       for level in 1..wheel_count {
         if digit_of(tick, level - 1) != 0 { break }
@@ -280,8 +249,8 @@ simd fn Wheel.find_turns(edit self, until: Tick) -> Bool {
     @stops.remove(slot_at(tick, 0))
     var turns: u64 = 0
     for lane in 0..lane_count {
-      head = @heads[list_at(slot_at(tick, 0), lane)]
-      @records.prefetch(head)
+      head = @lists.first(list_at(slot_at(tick, 0), lane))
+      @lists.records.prefetch(head)
       turns |= u64(head != no_record) << lane
     }
 
@@ -294,85 +263,66 @@ simd fn Wheel.find_turns(edit self, until: Tick) -> Bool {
 
 // Moves the timers of the coarse slot that the clock has just reached into finer wheels.
 fn Wheel.cascade(edit self, level: Level) {
-  @stops.remove(slot_at(@now, level))
-  var cursors = [no_record; lane_count]
-  for lane, edit cursor in cursors {
-    cursor = replace(edit @heads[list_at(slot_at(@now, level), lane)], no_record)
-  }
+  slot = slot_at(@now, level)
 
   // Each lane's next record is fetched from memory while the other lanes take their turns.
-  while cursors.any(cursor => cursor != no_record) {
-    for edit cursor in cursors {
-      if cursor == no_record { continue }
-      index = replace(edit cursor, @records[cursor].links.next())
-      @records.prefetch(cursor)
+  var is_empty = false
+  while not is_empty {
+    is_empty = true
+    for lane in 0..lane_count {
+      if @lists.first(list_at(slot, lane)) == no_record { continue }
+      is_empty = false
+      index = @lists.pop(list_at(slot, lane))
       if level == 1 {
-        @link(index, @records[index].stamp.finest_digit())
+        @link(index, @lists.records[index].stamp.finest_digit())
       } else {
         due = @due_of(index)
         @link(index, slot_for(due, due - @now))
       }
     }
   }
+
+  @stops.remove(slot)
 }
 
 // Puts a timer at the front of one of a slot's lists.
 inline fn Wheel.link(edit self, index: u32, slot: Slot) {
-  next = replace(edit @heads[list_at(slot, lane_for(index))], index)
-  @records[index].links.put_before(next)
-  @records[next].links.set_previous(index)
+  @lists.push(list_at(slot, lane_for(index)), index)
   @stops.add(slot)
 }
 
 // Takes a timer out of its list, which may leave a gap there.
 inline fn Wheel.unlink(edit self, index: u32) {
-  @close_gap()
-  record = @records[index]
-  gap = Gap { previous: record.links.previous(), next: record.links.next() }
+  @lists.close_gap()
+  record = @lists.records[index]
   may_be_due = record.stamp.delay(@now) == 0
-  if gap.previous == no_record or may_be_due { return @unlink_at_once(index, gap) }
-
-  @records.prefetch(gap.previous)
-  @records.prefetch(gap.next)
-  @gap = gap
+  if record.links.previous() == no_record or may_be_due { return @unlink_at_once(index) }
+  @lists.open_gap(index)
 }
 
 // Unlinks a timer that may be first in its list, or whose list is being fired.
-fn Wheel.unlink_at_once(edit self, index: u32, gap: Gap) {
+fn Wheel.unlink_at_once(edit self, index: u32) {
   // A record doesn't say which wheel it's in, so each is tried.
   due = @due_of(index)
   for level in 0..wheel_count {
-    edit head = @heads[list_at(slot_at(due, level), lane_for(index))]
-    if head == index {
-      head = gap.next
-      @records[gap.next].links.set_previous(no_record)
-      return
-    }
+    list = list_at(slot_at(due, level), lane_for(index))
+    if @lists.first(list) == index { return @lists.remove_first(list) }
   }
 
-  @gap = gap
-  @close_gap()
-}
-
-inline fn Wheel.close_gap(edit self) {
-  gap = replace(edit @gap, Gap {})
-  @records[gap.previous].links.set_next(gap.next)
-  @records[gap.next].links.set_previous(gap.previous)
+  @lists.open_gap(index)
+  @lists.close_gap()
 }
 
 // Frees the record of a timer that has left its list, and returns its event.
 inline fn Wheel.release(edit self, index: u32) -> T {
-  edit record = @records[index]
-  event = record.event.take() else panic("only a waiting timer is released")
-  record.links.set_next(replace(edit @first_free, index))
   @size -= 1
-  event
+  @lists.release(index)
 }
 
 // Whether a handle has been used, so that no later timer can have it.
 pub spec fn Wheel.has_issued(self, handle: Handle) -> Bool {
   if handle.code < 0 { return @serials.has_issued(~handle.code) }
-  @records.get(u32.wrap(handle.code)) is some(record)
+  @lists.records.get(u32.wrap(handle.code)) is some(record)
     and handle.code >> 32 <= record.stamp.generation()
 }
 
@@ -382,4 +332,4 @@ pub spec fn Wheel.has_ended(self, handle: Handle) -> Bool {
 }
 
 // The event that a handle's timer holds, if it's still waiting.
-spec fn Wheel.event_of(self, handle: Handle) -> T? { @records[try @find(handle)].event }
+spec fn Wheel.event_of(self, handle: Handle) -> T? { @lists.records[try @find(handle)].event }

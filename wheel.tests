@@ -109,7 +109,7 @@ test "a timer can be cancelled at any stage of its cascade" {
 
 // Has each record wear out on one of its next few timers.
 fn Wheel.age(edit self) {
-  for index, edit record in @records { record.stamp.set(0, false, worn_out - 1 - index % 3) }
+  for index in 0..=@capacity() { @lists.stamp(u32(index), 0, false, worn_out - 1 - index % 3) }
 }
 
 test "an old handle can't cancel the timers that reuse its record, even as that wears out" {
@@ -128,7 +128,7 @@ test "an old handle can't cancel the timers that reuse its record, even as that 
     old_handles.push(handle)
   }
 
-  expect wheel.records[1].stamp.generation() == worn_out
+  expect wheel.lists.records[1].stamp.generation() == worn_out
 }
 
 test "a wheel whose records wear out agrees with a plain list" (seed: u32) {
