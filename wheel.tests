@@ -1,4 +1,6 @@
-import ./slots { digit_bits }
+import ./calendar { age }
+import ./record { distant_delay }
+import ./slots { digit_bits, lane_count }
 import ./tests/model
 
 // Fires all that's due by `until`, and lists each event after the tick that it fired on.
@@ -107,16 +109,11 @@ test "a timer can be cancelled at any stage of its cascade" {
   expect fire_all(edit wheel, Int.max_value()).is_empty()
 }
 
-// Has each record wear out on one of its next few timers.
-fn Wheel.age(edit self) {
-  for index in 0..=@capacity() { @lists.stamp(u32(index), 0, false, worn_out - 1 - index % 3) }
-}
-
 test "an old handle can't cancel the timers that reuse its record, even as that wears out" {
   var wheel = Wheel<Int>.new(1), old_handles = List<Handle>()
   is_cancelled = each(true, false)
   for n in 0..8 {
-    if n == 2 { wheel.age() }
+    if n == 2 { age(edit wheel.calendar) }
     handle = wheel.schedule_at(10, n)
     for stale in old_handles {
       expect stale != handle and wheel.due_tick(stale) is none and wheel.cancel(stale) is none
@@ -128,17 +125,17 @@ test "an old handle can't cancel the timers that reuse its record, even as that 
     old_handles.push(handle)
   }
 
-  expect wheel.lists.records[1].stamp.generation() == worn_out
+  expect wheel.records()[1].stamp.generation() == worn_out
 }
 
 test "a wheel whose records wear out agrees with a plain list" (seed: u32) {
-  model.run_crowded(seed, (edit wheel) => wheel.age())
-  model.run_interrupted(seed, (edit wheel) => wheel.age())
+  model.run_crowded(seed, (edit wheel) => age(edit wheel.calendar))
+  model.run_interrupted(seed, (edit wheel) => age(edit wheel.calendar))
 }
 
 test "a handle from a larger wheel finds nothing beyond this one's records" {
   var large = Wheel<Int>.new(50), small = Wheel<Int>.new(2)
-  if each(true, false) { large.age() }
+  if each(true, false) { age(edit large.calendar) }
   for n in 0..50 { expect small.cancel(large.schedule_at(1, n)) is none }
 }
 
