@@ -11,6 +11,8 @@ pub data Record<T: Owned> { links: Links, stamp: Stamp, event: T? }
 pub const no_record: u32 = 0
 
 pub fn Record.free(next: u32) -> Record<T> {
+  claim result.links.next() == next and result.event is none
+
   var links = Links {}
   links.set_next(next)
   Record { links, stamp: Stamp {}, event: none }
@@ -21,11 +23,23 @@ pub type Links { bytes: [u8; 8] = [0; 8] }
 
 pub fn Links.next(self) -> u32 { @bytes.load_le32(0) }
 pub fn Links.previous(self) -> u32 { @bytes.load_le32(4) }
-pub fn Links.set_next(edit self, next: u32) { @bytes.store_le32(0, next) }
-pub fn Links.set_previous(edit self, previous: u32) { @bytes.store_le32(4, previous) }
+
+pub fn Links.set_next(edit self, next: u32) {
+  claim @next() == next and @previous() == (old self).previous()
+
+  @bytes.store_le32(0, next)
+}
+
+pub fn Links.set_previous(edit self, previous: u32) {
+  claim @previous() == previous and @next() == (old self).next()
+
+  @bytes.store_le32(4, previous)
+}
 
 // Sets both links with one write, for a record at the front of a list.
 pub fn Links.put_before(edit self, next: u32) {
+  claim @next() == next and @previous() == no_record
+
   @bytes.store_le64(0, (u64(no_record) << 32) | u64(next))
 }
 
