@@ -69,9 +69,6 @@ pub fn lane_for(index: u32) -> Lane { Int((index *% 0x9e37_79b9) >> (32 - lane_b
 
 pub fn list_at(slot: Slot, lane: Lane) -> ListNumber { slot * lane_count + lane }
 
-// The wheel relies on the facts below, and on one more that slots.tests only tests: that a slot
-// comes due at the same tick until the clock reaches it.
-
 // Returns how many slots the clock has to pass to get to one. In a coarse wheel it has emptied the
 // slot that it's in, so that one is a whole turn away.
 spec fn steps_to(slot: Slot, now: Tick) -> Size {
@@ -104,4 +101,146 @@ pub proof fn cascades_go_down(due: Tick, now: Tick) {
   slots_are_never_late(due, now)
   prove due - start < 1 << (level * digit_bits) by { cases level }
   prove level_for(due - start) < level
+}
+
+// Returns the first tick of the slot that a tick falls in.
+pub spec fn rounded_down(tick: Int, level: Level) -> Int {
+  opaque
+  (tick >> (level * digit_bits)) << (level * digit_bits)
+}
+
+// Returns the first tick, at or after `from`, at which a slot starts.
+spec fn next_start(slot: Slot, from: Int) -> Int {
+  shift = slot / slots_per_wheel * digit_bits
+  count = (from + (1 << shift) - 1) >> shift
+  (count + (slot - count).floor_mod(slots_per_wheel)) << shift
+}
+
+// When the clock moves, the coarse wheels cascade in turn. Those from `pending` up have yet to, so
+// it's `wheel_count` at all other times. Once a wheel has, its slots can't start until a later
+// tick.
+pub spec fn earliest_start(slot: Slot, now: Tick, pending: Int) -> Int {
+  if 0 < slot / slots_per_wheel < pending { now + 1 } else { now }
+}
+
+// Returns the tick at which the clock next gets to a slot.
+pub spec fn arrival(slot: Slot, now: Tick, pending: Int) -> Int {
+  opaque
+
+  claim result >= earliest_start(slot, now, pending) by { cases slot / slots_per_wheel }
+
+  next_start(slot, earliest_start(slot, now, pending))
+}
+
+// A slot comes due at the same tick until the clock reaches it.
+pub proof fn arrival_stays(slot: Slot, now: Tick, pending: Int, later: Tick, later_pending: Int) {
+  spec from = earliest_start(slot, later, later_pending)
+
+  require earliest_start(slot, now, pending) <= from <= arrival(slot, now, pending)
+
+  claim arrival(slot, later, later_pending) == arrival(slot, now, pending) by {
+    unfold arrival(slot, now, pending)
+    unfold arrival(slot, later, later_pending)
+    cases slot / slots_per_wheel
+  }
+}
+
+// A slot that comes due on the current tick is the clock's own, and starts there.
+pub proof fn arrives_now(slot: Slot, now: Tick, pending: Int) {
+  spec level = slot / slots_per_wheel
+
+  claim (arrival(slot, now, pending) == now)
+      == (slot == slot_at(now, level)
+        and rounded_down(now, level) == now
+        and not 0 < level < pending) by {
+    unfold arrival(slot, now, pending)
+    unfold rounded_down(now, level)
+    cases level
+  }
+}
+
+// The clock next gets to a timer's slot in the turn that the timer is due in.
+pub proof fn arrives_in_time(due: Tick, now: Tick, pending: Int) {
+  require now <= due, level_for(due - now) < pending
+
+  spec level = level_for(due - now)
+
+  claim arrival(slot_at(due, level), now, pending) == rounded_down(due, level) by {
+    level_reaches(due - now)
+    unfold arrival(slot_at(due, level), now, pending)
+    unfold rounded_down(due, level)
+    cases level
+  }
+}
+
+proof fn level_reaches(delay: Tick) {
+  spec level = level_for(delay)
+
+  claim delay < 1 << ((level + 1) * digit_bits) by { cases level }
+  claim level == 0 or delay >= 1 << (level * digit_bits) by { cases level }
+}
+
+// A timer is due within its slot, so from the slot's start, a finer wheel reaches it.
+pub proof fn is_due_within(due: Tick, level: Level) {
+  spec start = rounded_down(due, level)
+
+  claim 0 <= start <= due
+  claim if level == 0 { start == due } else { level_for(due - start) < level }
+
+  prove 0 <= start <= due < start + (1 << (level * digit_bits)) by {
+    unfold rounded_down(due, level)
+    cases level
+  }
+
+  level_reaches(due - start)
+  cases level
+}
+
+// A tick starts a slot of some wheel just when its finer digits are all 0.
+pub proof fn starts_a_slot(tick: Tick, level: Level) {
+  claim if level == 0
+      or (rounded_down(tick, level - 1) == tick and digit_of(tick, level - 1) == 0) {
+    rounded_down(tick, level) == tick
+  } by {
+    unfold rounded_down(tick, level)
+    cases level
+  }
+
+  claim every finer in 0..level {
+    if rounded_down(tick, level) == tick { digit_of(tick, finer) == 0 }
+  } by {
+    unfold rounded_down(tick, level)
+    cases level, finer
+  }
+}
+
+// Returns the digit of the first slot that the clock will get to in a wheel. The clock's own slot
+// has cascaded if it's a coarse one, so what's in that now is a whole turn away.
+pub fn upcoming_digit(now: Tick, level: Level) -> Digit {
+  (digit_of(now, level) + min(level, 1)) % slots_per_wheel
+}
+
+// The clock gets to a wheel's slots in order, starting with its upcoming digit.
+pub proof fn arrives_in_order(slot: Slot, now: Tick) {
+  spec level = slot / slots_per_wheel
+  spec shift = level * digit_bits
+  spec steps = (slot % slots_per_wheel - upcoming_digit(now, level)).floor_mod(slots_per_wheel)
+
+  claim arrival(slot, now, wheel_count) == ((now >> shift) + steps + min(level, 1)) << shift by {
+    unfold arrival(slot, now, wheel_count)
+    cases level
+  }
+}
+
+// No slot of a coarse wheel, or of a coarser one, starts while the clock stays in its slot there.
+pub proof fn arrives_later(slot: Slot, level: Level, now: Tick, tick: Tick) {
+  require 0 < level <= slot / slots_per_wheel, (tick ^ now) >> (level * digit_bits) == 0
+
+  claim tick < arrival(slot, now, wheel_count)
+
+  prove tick >> (level * digit_bits) == now >> (level * digit_bits) by { cases level }
+  prove tick < arrival(slot, now, wheel_count) by {
+    arrives_in_order(slot, now)
+    cases level, slot / slots_per_wheel
+  }
 }
