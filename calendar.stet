@@ -2,7 +2,7 @@
 // the next. It knows a timer by its record's index, and leaves handles to wheel.stet.
 
 import ./lists { Lists }
-import ./record { Generation, distant_delay, no_record }
+import ./record { Generation, Stamp, distant_delay, no_record }
 import ./slots {
   Level, ListNumber, Slot, Tick, digit_of, lane_count, lane_for, list_at, slot_at, slot_for,
   wheel_count,
@@ -20,10 +20,11 @@ pub type Calendar<T: Owned> {
 }
 
 // Makes a calendar whose records' indexes go up to `last_index`.
-pub fn Calendar.new(last_index: u32) -> Calendar<T> {
+pub fn Calendar.new(last_index: u32, now: Tick) -> Calendar<T> {
   // Zeros that are allocated first are the likeliest to get fresh pages, which cost nothing yet.
   distant_dues: List<Tick> = List.filled(Int(last_index) + 1, 0)
-  Calendar { lists: Lists.new(last_index), distant_dues, stops: Stops.new(), turns: 0 }
+  lists = Lists<T>.new(last_index, draining: proof_only(slot_at(now, 0)))
+  Calendar { lists, distant_dues, stops: Stops.new(), turns: 0 }
 }
 
 pub fn Calendar.due_of(self, index: u32, now: Tick) -> Tick {
@@ -42,7 +43,7 @@ pub inline fn Calendar.add(
   index = @lists.acquire(event)
   delay = due - now
   if delay >= distant_delay { @distant_dues[index] = due }
-  @lists.stamp(index, due, delay >= distant_delay, generation)
+  @lists.stamp(index, Stamp.new(due, delay >= distant_delay, generation))
   @link(index, slot_for(due, delay))
   index
 }
@@ -76,8 +77,7 @@ fn Calendar.unlink_at_once(edit self, index: u32, now: Tick) {
     if @lists.first(list) == index { return @lists.remove_first(list) }
   }
 
-  @lists.open_gap(index)
-  @lists.close_gap()
+  @lists.remove_later(index)
 }
 
 // Moves the clock to the earliest timer that's due by `until`, frees its record and returns its

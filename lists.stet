@@ -1,9 +1,17 @@
 // The one array of records, and the doubly linked lists that run through it.
 //
-// A record is free, or in one of the slots' lists, or on its way from one list to another.
+// A record is free, or in one of the slots' lists, or on its way from one to another. The claims
+// here say how each call moves it, so that no other module has to think about links.
 
-import ./record { Generation, Record, no_record }
-import ./slots { ListNumber, Tick, list_count }
+import ./chains {
+  Chains, adding_is_sound, all_in_last, has_a_head, look_at_head, look_at_record, nowhere,
+  removing_is_sound, starts_sound,
+}
+import ./record { Record, Stamp, no_record }
+import ./slots { ListNumber, Slot, lane_count, list_count }
+
+// In the model, the free records are in one more list.
+pub const free_list = list_count
 
 // The two records on either side of a timer that was cancelled.
 type Gap { previous: u32 = no_record, next: u32 = no_record }
@@ -16,86 +24,295 @@ pub type Lists<T: Owned> {
   // The last cancel's neighbors are seldom in the cache, and writing to them would hold up every
   // later write. So they're fetched, and only joined before the links are next followed.
   gap: Gap,
+  // The one slot whose lists may be popped, because it's firing or cascading.
+  pub readonly draining: ProofOnly<Slot>,
+  model: ProofOnly<Chains>,
+}
+  claim 0 < @records.size <= 1 << 32 and @model.homes.size == @records.size
+  claim @model.is_sound() and @model.heads.size == free_list + 1
+  claim @first_free == @model.heads[free_list]
+  claim every list in 0..list_count { @heads[list] == @model.heads[list] }
+  claim every index in 0..@records.size { agrees(@records[index], index, @model, @gap, @draining) }
+  claim is_gap(@gap, @model, @draining)
+
+// Whether a record is as the model says. Its links may only be out of date beside the gap, or at
+// the front of a list that's draining.
+spec fn agrees<T: Owned>(
+  record: Record<T>,
+  index: Int,
+  model: Chains,
+  gap: Gap,
+  draining: Slot,
+) -> Bool {
+  require model.has_valid_sizes(), 0 <= index < model.homes.size
+
+  (home, node) = (model.homes[index], model.nodes[index])
+  (record.event is none) == (index == no_record or home == free_list)
+    and (home == nowhere or record.links.next() == node.next or index == gap.previous)
+    and (not is_listed(home)
+      or record.links.previous() == node.previous
+      or index == gap.next
+      or (node.previous == no_record and home / lane_count == draining))
+}
+
+// Whether there's no gap, or it's between two neighbors in a list that isn't draining.
+spec fn is_gap(gap: Gap, model: Chains, draining: Slot) -> Bool {
+  require model.has_valid_sizes()
+
+  if gap.previous == no_record { return gap.next == no_record }
+  gap.previous < model.homes.size
+    and is_listed(model.homes[gap.previous])
+    and model.homes[gap.previous] / lane_count != draining
+    and gap.next == model.nodes[gap.previous].next
 }
 
 // Makes empty lists, and free records whose indexes go up to `last_index`.
-pub fn Lists.new(last_index: u32) -> Lists<T> {
+pub fn Lists.new(last_index: u32, draining: ProofOnly<Slot>) -> Lists<T> {
+  claim result.records.size == last_index + 1 and result.draining == draining
+  claim every index in 1..result.records.size { result.homes()[index] == free_list }
+
   records = List.filled_by(Int(last_index) + 1, index => {
     Record<T>.free(next: if index < last_index { u32(index + 1) } else { no_record })
   })
 
+  proof starts_sound(last_index + 1, free_list + 1)
   Lists {
     records,
     first_free: if last_index > 0 { 1 } else { no_record },
     heads: Box.of([no_record; list_count]),
     gap: Gap {},
+    draining,
+    model: proof_only(all_in_last(last_index + 1, free_list + 1)),
   }
 }
 
-pub fn Lists.first(self, list: ListNumber) -> u32 { @heads[list] }
+// Returns the first record of a list, or `no_record` if it's empty.
+pub fn Lists.first(self, list: ListNumber) -> u32 {
+  claim if result == no_record { not @homes().has(list) } else { @is_in(result, list) }
+
+  proof look_at_head(@model, list)
+  prove every index in 0..@records.size {
+    if @homes()[index] == list { @heads[list] != no_record }
+  } by {
+    has_a_head(@model, index)
+  }
+
+  @heads[list]
+}
+
+pub fn Lists.is_full(self) -> Bool {
+  claim result == not @homes().has(free_list)
+  claim result or @is_in(@first_free, free_list)
+
+  proof look_at_head(@model, free_list)
+  prove every index in 0..@records.size {
+    if @homes()[index] == free_list { @first_free != no_record }
+  } by {
+    has_a_head(@model, index)
+  }
+
+  @first_free == no_record
+}
 
 // Puts an event in a free record, and returns that.
 pub inline fn Lists.acquire(edit self, take event: T) -> u32 {
+  proved require not @is_full()
+  claim result == old @first_free and (old self).is_in(result, free_list)
+  claim @has_moved(old self, result, nowhere) and @has_same_stamps(old self)
+  claim identical(@records[result].event, some(event)) and @has_same_events(old self, result)
+
   index = @first_free
+  proof {
+    look_at_head(@model, free_list)
+    look_at_record(@model, index)
+    removing_is_sound(@model, index)
+  }
+
   edit record = @records[index]
   @first_free = record.links.next()
   record.event = event
+  @model = proof_only(@model.without(index))
   index
 }
 
 // Frees a record that has left its list, and returns its event.
 pub inline fn Lists.release(edit self, index: u32) -> T {
+  proved require @is_in(index, nowhere)
+  claim @has_moved(old self, index, free_list) and @has_same_stamps(old self)
+  claim identical(some(result), old @records[index].event) and @has_same_events(old self, index)
+
+  proof {
+    look_at_head(@model, free_list)
+    adding_is_sound(@model, free_list, index)
+  }
+
   edit record = @records[index]
   event = record.event.take() else panic("only a waiting timer is released")
   record.links.set_next(replace(edit @first_free, index))
+  @model = proof_only(@model.with_first(free_list, index))
   event
 }
 
-pub inline fn Lists.stamp(
-  edit self,
-  index: u32,
-  due: Tick,
-  is_distant: Bool,
-  generation: Generation,
-) {
-  @records[index].stamp.set(due, is_distant, generation)
+pub inline fn Lists.stamp(edit self, index: u32, take stamp: Stamp) {
+  claim @homes() == (old self).homes() and @draining == old @draining
+  claim @has_same_events(old self, nowhere)
+  claim every other in 0..@records.size {
+    @records[other].stamp == if other == index { stamp } else { old @records[other].stamp }
+  }
+
+  @records[index].stamp = stamp
 }
 
 // Puts a record at the front of a list.
 pub inline fn Lists.push(edit self, list: ListNumber, index: u32) {
+  proved require @is_in(index, nowhere)
+  claim @has_moved(old self, index, list) and @has_same_timers(old self)
+  claim @has_gap() == (old self).has_gap()
+
+  proof {
+    look_at_head(@model, list)
+    look_at_record(@model, @gap.previous)
+    adding_is_sound(@model, list, index)
+  }
+
   next = replace(edit @heads[list], index)
   @records[index].links.put_before(next)
   @records[next].links.set_previous(index)
+  @model = proof_only(@model.with_first(list, index))
 }
 
-// Takes the first record out of a list that's being drained, and fetches the next.
+// Takes the first record out of a list that's draining, and fetches the next.
 pub inline fn Lists.pop(edit self, list: ListNumber) -> u32 {
+  proved require list / lane_count == @draining, @first(list) != no_record
+  claim (old self).is_in(result, list)
+  claim @has_moved(old self, result, nowhere) and @has_same_timers(old self)
+  claim @has_gap() == (old self).has_gap()
+
   // The next record isn't in the cache yet, so it's left with a `previous` that's out of date.
   index = @heads[list]
+  proof {
+    look_at_head(@model, list)
+    look_at_record(@model, index)
+    removing_is_sound(@model, index)
+  }
+
   next = @records[index].links.next()
   @heads[list] = next
   @records.prefetch(next)
+  @model = proof_only(@model.without(index))
   index
 }
 
 // Takes the first record out of any list.
 pub inline fn Lists.remove_first(edit self, list: ListNumber) {
-  next = @records[@heads[list]].links.next()
+  proved require not @has_gap(), @first(list) != no_record
+  claim @has_moved(old self, (old self).first(list), nowhere) and @has_same_timers(old self)
+
+  index = @heads[list]
+  proof {
+    look_at_head(@model, list)
+    look_at_record(@model, index)
+    removing_is_sound(@model, index)
+  }
+
+  next = @records[index].links.next()
   @heads[list] = next
   @records[next].links.set_previous(no_record)
+  @model = proof_only(@model.without(index))
 }
 
-// Takes a record that isn't first out of its list, and leaves a gap there.
+// Takes a record that isn't first out of any list.
+pub inline fn Lists.remove_later(edit self, index: u32) {
+  proved require not @has_gap(), index < @records.size, is_listed(@homes()[index])
+  proved require @first(@homes()[index]) != index
+  claim @has_moved(old self, index, nowhere) and @has_same_timers(old self)
+
+  proof {
+    look_at_record(@model, index)
+    removing_is_sound(@model, index)
+  }
+
+  join(edit @records, gap_at(@records[index]))
+  @model = proof_only(@model.without(index))
+}
+
+// Takes a record that isn't first out of a list that isn't draining, and leaves a gap there.
 pub inline fn Lists.open_gap(edit self, index: u32) {
-  record = @records[index]
-  gap = Gap { previous: record.links.previous(), next: record.links.next() }
+  proved require not @has_gap(), index < @records.size, is_listed(@homes()[index])
+  proved require @homes()[index] / lane_count != @draining
+  proved require @records[index].links.previous() != no_record
+  claim @has_moved(old self, index, nowhere) and @has_same_timers(old self)
+
+  proof {
+    look_at_record(@model, index)
+    removing_is_sound(@model, index)
+  }
+
+  gap = gap_at(@records[index])
   @records.prefetch(gap.previous)
   @records.prefetch(gap.next)
   @gap = gap
+  @model = proof_only(@model.without(index))
 }
 
 pub inline fn Lists.close_gap(edit self) {
-  gap = replace(edit @gap, Gap {})
-  @records[gap.previous].links.set_next(gap.next)
-  @records[gap.next].links.set_previous(gap.previous)
+  claim not @has_gap() and @homes() == (old self).homes() and @draining == old @draining
+  claim @has_same_timers(old self)
+
+  proof look_at_record(@model, @gap.previous)
+  join(edit @records, replace(edit @gap, Gap {}))
+}
+
+fn gap_at<T: Owned>(record: Record<T>) -> Gap {
+  Gap { previous: record.links.previous(), next: record.links.next() }
+}
+
+inline fn join<T: Owned>(edit records: [Record<T>], gap: Gap) {
+  records[gap.previous].links.set_next(gap.next)
+  records[gap.next].links.set_previous(gap.previous)
+}
+
+// Tells the proofs that another slot is draining. It does nothing at run time.
+pub inline fn Lists.start_draining(edit self, slot: ProofOnly<Slot>) {
+  proved require @is_empty(@draining), not @has_gap() or @is_empty(slot)
+  claim @draining == slot and @homes() == (old self).homes() and identical(@records, old @records)
+  claim @has_gap() == (old self).has_gap()
+
+  @draining = slot
+}
+
+// The list that each record is in, which may be `free_list` or `nowhere`.
+pub spec fn Lists.homes(self) -> [Int] { @model.homes }
+
+// Whether a home is one of the slots' lists.
+pub spec fn is_listed(home: Int) -> Bool { 0 <= home < list_count }
+
+pub spec fn Lists.is_in(self, index: Int, home: Int) -> Bool { @model.is_in(index, home) }
+
+pub spec fn Lists.is_empty(self, slot: Slot) -> Bool {
+  every home in @homes() { not is_listed(home) or home / lane_count != slot }
+}
+
+pub spec fn Lists.has_gap(self) -> Bool { @gap.previous != no_record }
+
+// Whether one record has gone to a new home, and the others have stayed.
+pub spec fn Lists.has_moved(self, before: Lists<T>, index: Int, home: Int) -> Bool {
+  0 < index < before.records.size
+    and @homes() == before.homes().with_item_at(index, home)
+    and @draining == before.draining
+}
+
+pub spec fn Lists.has_same_timers(self, before: Lists<T>) -> Bool {
+  @has_same_stamps(before) and @has_same_events(before, nowhere)
+}
+
+pub spec fn Lists.has_same_stamps(self, before: Lists<T>) -> Bool {
+  @records.size == before.records.size
+    and every index in 0..@records.size { @records[index].stamp == before.records[index].stamp }
+}
+
+pub spec fn Lists.has_same_events(self, before: Lists<T>, changed: Int) -> Bool {
+  @records.size == before.records.size and every index in 0..@records.size {
+    index == changed or identical(@records[index].event, before.records[index].event)
+  }
 }

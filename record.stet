@@ -59,13 +59,15 @@ pub const worn_out = (1 << (48 - generation_shift)) - 1
 
 pub type Generation = Int where 0 <= it <= worn_out
 
-pub inline fn Stamp.set(edit self, due: Tick, is_distant: Bool, generation: Generation) {
-  claim @generation() == generation and @is_distant() == is_distant
-  claim @low_bits() == due & due_mask
+pub inline fn Stamp.new(due: Tick, is_distant: Bool, generation: Generation) -> Stamp {
+  claim result.generation() == generation and result.is_distant() == is_distant
+  claim result.low_bits() == due & due_mask
 
   bits = (due & due_mask) | (Int(is_distant) << due_bits) | (generation << generation_shift)
-  @bytes.store_le32(0, u32.wrap(bits))
-  @bytes.store_le16(4, u16(bits >> 32))
+  var stamp = Stamp {}
+  stamp.bytes.store_le32(0, u32.wrap(bits))
+  stamp.bytes.store_le16(4, u16(bits >> 32))
+  stamp
 }
 
 pub fn Stamp.generation(self) -> Generation { @bytes.load_le32(2) >> (generation_shift - 16) }

@@ -6,7 +6,7 @@
 pub module
 
 import ./calendar { Calendar }
-import ./record { Generation, Record, no_record, worn_out }
+import ./record { Generation, Record, worn_out }
 import ./serials { Serials }
 import ./slots { short_delay }
 
@@ -55,12 +55,12 @@ pub type Wheel<T: Owned> {
 pub fn Wheel.new(capacity: Capacity, now: Tick = 0) -> Wheel<T> {
   // Zeros that are allocated first are the likeliest to get fresh pages, which cost nothing yet.
   serials = Serials.new(u32(capacity))
-  Wheel { now, size: 0, calendar: Calendar.new(u32(capacity)), serials }
+  Wheel { now, size: 0, calendar: Calendar.new(u32(capacity), now), serials }
 }
 
 pub fn Wheel.capacity(self) -> Size { @records().size - 1 }
 
-pub fn Wheel.is_full(self) -> Bool { @calendar.lists.first_free == no_record }
+pub fn Wheel.is_full(self) -> Bool { @calendar.lists.is_full() }
 
 // Schedules an event for the tick `due`, which may be the current one.
 pub fn Wheel.schedule_at(edit self, due: Int, take event: T) -> ignorable Handle fails Refusal {
