@@ -139,6 +139,7 @@ pub inline fn Lists.acquire(edit self, take event: T) -> u32 {
 pub inline fn Lists.release(edit self, index: u32) -> T {
   proved require @is_in(index, nowhere)
   claim @has_moved(old self, index, free_list) and @has_same_stamps(old self)
+  claim @first_free == index
   claim identical(some(result), old @records[index].event) and @has_same_events(old self, index)
 
   proof {
@@ -284,6 +285,8 @@ pub inline fn Lists.start_draining(edit self, slot: ProofOnly<Slot>) {
 // The list that each record is in, which may be `free_list` or `nowhere`.
 pub spec fn Lists.homes(self) -> [Int] { @model.homes }
 
+pub spec fn Lists.free_count(self) -> Int { @homes().count_of(free_list) }
+
 // Whether a home is one of the slots' lists.
 pub spec fn is_listed(home: Int) -> Bool { 0 <= home < list_count }
 
@@ -315,4 +318,13 @@ pub spec fn Lists.has_same_events(self, before: Lists<T>, changed: Int) -> Bool 
   @records.size == before.records.size and every index in 0..@records.size {
     index == changed or identical(@records[index].event, before.records[index].event)
   }
+}
+
+// A record has an event unless it's free.
+pub proof fn look_at_home<T: Owned>(lists: Lists<T>, index: Int) {
+  require 0 <= index < lists.records.size
+
+  claim (lists.records[index].event is none)
+    == (index == no_record or lists.homes()[index] == free_list)
+  claim lists.homes()[no_record] == nowhere
 }

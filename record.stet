@@ -80,3 +80,17 @@ pub fn Stamp.delay(self, now: Tick) -> Tick { (@low_bits() - now) & due_mask }
 pub fn Stamp.finest_digit(self) -> Digit { @low_bits() % slots_per_wheel }
 
 fn Stamp.low_bits(self) -> Tick { Int(@bytes.load_le32(0)) & due_mask }
+
+// Whether a stamp gives a due tick, with the help of the clock or of a tick that's kept elsewhere.
+pub spec fn Stamp.stands_for(self, due: Tick, distant_due: Tick, now: Tick) -> Bool {
+  now <= due
+    and @low_bits() == due & due_mask
+    and if @is_distant() { distant_due == due } else { due - now < distant_delay }
+}
+
+pub proof fn gives_its_tick(stamp: Stamp, due: Tick, distant_due: Tick, now: Tick) {
+  require stamp.stands_for(due, distant_due, now)
+
+  claim if due - now < distant_delay { stamp.delay(now) == due - now }
+  claim stamp.finest_digit() == due % slots_per_wheel
+}

@@ -5,7 +5,7 @@
 
 pub module
 
-import ./calendar { Calendar }
+import ./calendar { Calendar, look_at_timer }
 import ./record { Generation, Record, worn_out }
 import ./serials { Serials }
 import ./slots { short_delay }
@@ -50,6 +50,9 @@ pub type Wheel<T: Owned> {
   calendar: Calendar<T>,
   serials: Serials,
 }
+  // The lists are sound, and each timer waits where the clock will find it on its due tick.
+  claim @calendar.is_ready(@now)
+  claim @size + @calendar.lists.free_count() == @capacity()
 
 // Makes a wheel with room for `capacity` timers, whose clock reads `now`.
 pub fn Wheel.new(capacity: Capacity, now: Tick = 0) -> Wheel<T> {
@@ -93,15 +96,18 @@ pub fn Wheel.schedule_at(edit self, due: Int, take event: T) -> ignorable Handle
 
   generation = @next_generation()
   if due - @now >= short_delay or generation >= worn_out { return @schedule_unusual(due, event) }
+  index = @calendar.add(@now, due, generation, event)
   @size += 1
-  Handle.of(@calendar.add(@now, due, generation, event), generation)
+  Handle.of(index, generation)
 }
 
 // Schedules a timer that has a long delay, or whose record is wearing out.
 fn Wheel.schedule_unusual(edit self, due: Tick, take event: T) -> Handle {
+  proved require due >= @now, not @is_full()
+
   generation = min(@next_generation(), worn_out)
-  @size += 1
   index = @calendar.add(@now, due, generation, event)
+  @size += 1
 
   if generation < worn_out {
     Handle.of(index, generation)
@@ -132,7 +138,14 @@ pub fn Wheel.schedule_after(edit self, delay: Int, take event: T) -> ignorable H
 }
 
 // Returns the tick that a timer is due on, or none if it has fired or been cancelled.
-pub fn Wheel.due_tick(self, handle: Handle) -> Tick? { @calendar.due_of(try @find(handle), @now) }
+pub fn Wheel.due_tick(self, handle: Handle) -> Tick? {
+  claim never panics
+  claim if @find(handle) is some(index) { result == @calendar.dues[index] } else { result is none }
+
+  index = try @find(handle)
+  proof look_at_timer(@calendar, index, @now)
+  @calendar.due_of(index, @now)
+}
 
 // Returns the record of a handle's timer, if it's still waiting.
 inline fn Wheel.find(self, handle: Handle) -> u32? {

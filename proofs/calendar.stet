@@ -1,0 +1,336 @@
+// What's true of a calendar as it works, and the lemmas that say why it stays true.
+
+part of calendar
+
+// Whether each timer that's in a list will be found in time. `pending` is as for `arrival`.
+spec fn Calendar.is_sound(self, now: Tick, pending: Int) -> Bool {
+  @stops.are_within(now, pending) and @are_placed(now, pending)
+}
+
+spec fn Calendar.are_placed(self, now: Tick, pending: Int) -> Bool {
+  opaque
+  every index in 0..@dues.size {
+    if is_listed(@lists.homes()[index]) { @is_placed(index, now, pending) }
+  }
+}
+
+// Whether a timer is in a slot that the clock next gets to in the turn that it's due in, and
+// whether the clock will look there.
+spec fn Calendar.is_placed(self, index: Int, now: Tick, pending: Int) -> Bool {
+  require 0 <= index < @dues.size, is_listed(@lists.homes()[index])
+
+  home = @lists.homes()[index]
+  slot = home / lane_count
+  @is_stamped(index, now)
+    and is_home(home, u32(index), @dues[index])
+    and arrival(slot, now, pending) == rounded_down(@dues[index], slot / slots_per_wheel)
+    and @will_look(home, now)
+}
+
+spec fn Calendar.is_stamped(self, index: Int, now: Tick) -> Bool {
+  require 0 <= index < @dues.size
+
+  @lists.records[index].stamp.stands_for(@dues[index], @distant_dues[index], now)
+}
+
+// Whether a list is the one for a record and its due tick, in one of the wheels.
+spec fn is_home(home: Int, index: u32, due: Tick) -> Bool {
+  opaque
+
+  claim if result { is_listed(home) }
+
+  is_listed(home)
+    and home == list_at(slot_at(due, home / lane_count / slots_per_wheel), lane_for(index))
+}
+
+// Whether the clock is to stop at a list's slot, or is there and has a turn left for its lane.
+spec fn Calendar.will_look(self, list: ListNumber, now: Tick) -> Bool {
+  @stops.has(list / lane_count)
+    or (list / lane_count == slot_at(now, 0) and has_turn(@turns, list % lane_count))
+}
+
+spec fn has_turn(turns: u64, lane: Lane) -> Bool {
+  opaque
+
+  claim if turns == 0 { not result }
+
+  (turns >> lane) & 1 != 0 or (turns >> (lane_count + lane)) & 1 != 0
+}
+
+// Whether no record has left one list without joining another.
+spec fn Calendar.has_no_strays(self) -> Bool {
+  every index in 1..@dues.size {
+    is_listed(@lists.homes()[index]) or @lists.homes()[index] == free_list
+  }
+}
+
+// Whether the clock has just moved, and the wheels from `pending` up have yet to cascade.
+spec fn Calendar.is_cascading(self, now: Tick, pending: Int) -> Bool {
+  @is_sound(now, pending) and @has_no_strays() and @turns == 0 and not @lists.has_gap()
+}
+
+// Whether the clock has no stop up to `until`.
+spec fn Calendar.is_quiet(self, now: Tick, until: Tick) -> Bool {
+  every slot: Slot {
+    if @stops.has(slot) { arrival(slot, now, wheel_count) > until }
+  }
+}
+
+// Whether `turns` has one for just those lanes of a slot that have a timer.
+spec fn Calendar.are_in_use(self, slot: Slot, turns: u64) -> Bool {
+  turns < 1 << lane_count and every lane in 0..lane_count {
+    has_turn(turns, lane) == @lists.homes().has(list_at(slot, lane))
+  }
+}
+
+spec fn Calendar.count_in(self, slot: Slot) -> Int {
+  @lists.homes().count(home => is_listed(home) and home / lane_count == slot)
+}
+
+// A waiting timer isn't overdue. If it's in the clock's own slot, it's due now, and looks it.
+pub proof fn look_at_timer<T: Owned>(calendar: Calendar<T>, index: Int, now: Tick) {
+  require calendar.is_ready(now), calendar.is_waiting(index)
+
+  spec home = calendar.lists.homes()[index]
+
+  claim is_listed(home) and calendar.is_placed(index, now, wheel_count)
+  claim if home / lane_count == slot_at(now, 0) {
+    calendar.dues[index] == now and calendar.lists.records[index].stamp.delay(now) == 0
+  }
+
+  look_at_home(calendar.lists, index)
+  unfold calendar.are_placed(now, wheel_count)
+  arrives_now(slot_at(now, 0), now, wheel_count)
+  starts_a_slot(now, 0)
+  is_due_within(calendar.dues[index], 0)
+  gives_its_tick(
+    calendar.lists.records[index].stamp,
+    calendar.dues[index],
+    calendar.distant_dues[index],
+    now,
+  )
+}
+
+// A change is harmless if it puts no timer in a list, and the clock will still look for the rest.
+proof fn stays_sound<T: Owned>(before: Calendar<T>, after: Calendar<T>, now: Tick, pending: Int) {
+  require before.are_placed(now, pending), after.dues.size == before.dues.size
+  require every index in 0..after.dues.size {
+    home = after.lists.homes()[index]
+    if is_listed(home) {
+      before.lists.homes()[index] == home
+        and after.dues[index] == before.dues[index]
+        and after.distant_dues[index] == before.distant_dues[index]
+        and after.lists.records[index].stamp == before.lists.records[index].stamp
+        and (after.will_look(home, now) or not before.will_look(home, now))
+    }
+  }
+
+  claim after.are_placed(now, pending) by {
+    unfold before.are_placed(now, pending)
+    unfold after.are_placed(now, pending)
+  }
+}
+
+proof fn linking_is_sound<T: Owned>(
+  before: Calendar<T>,
+  after: Calendar<T>,
+  index: u32,
+  now: Tick,
+  pending: Int,
+) {
+  require before.is_sound(now, pending), index < before.dues.size, before.is_stamped(index, now)
+
+  spec due = before.dues[index]
+  spec slot = slot_for(due, due - now)
+
+  require level_for(due - now) < pending
+  require after.lists.has_moved(before.lists, index, list_at(slot, lane_for(index)))
+  require after.lists.has_same_stamps(before.lists)
+  require after.dues == before.dues,
+    after.distant_dues == before.distant_dues,
+    after.turns == before.turns
+  require every other: Slot {
+    after.stops.has(other) == (other == slot or before.stops.has(other))
+  }
+
+  require after.stops.quiet_until
+    == if before.stops.has(slot) { before.stops.quiet_until } else { 0 }
+
+  claim after.is_sound(now, pending)
+
+  arrives_in_time(due, now, pending)
+  is_due_within(due, level_for(due - now))
+  prove slot / slots_per_wheel == level_for(due - now)
+  prove list_at(slot, lane_for(index)) / lane_count == slot
+  prove after.is_placed(index, now, pending) by {
+    unfold is_home(list_at(slot, lane_for(index)), index, due)
+  }
+
+  prove after.are_placed(now, pending) by {
+    unfold before.are_placed(now, pending)
+    unfold after.are_placed(now, pending)
+  }
+}
+
+// Once every turn has been taken, the clock can move as far as it likes without passing a stop.
+proof fn moves_on<T: Owned>(
+  calendar: Calendar<T>,
+  now: Tick,
+  pending: Int,
+  later: Tick,
+  later_pending: Int,
+) {
+  require calendar.is_sound(now, pending), calendar.turns == 0
+  require now < later or (now == later and pending <= later_pending)
+  require every slot: Slot {
+    if calendar.stops.has(slot) {
+      earliest_start(slot, later, later_pending) <= arrival(slot, now, pending)
+    }
+  }
+
+  claim calendar.is_sound(later, later_pending)
+
+  prove every slot: Slot {
+    if calendar.stops.has(slot) {
+      arrival(slot, later, later_pending) == arrival(slot, now, pending)
+    }
+  } by {
+    arrival_stays(slot, now, pending, later, later_pending)
+  }
+
+  unfold calendar.are_placed(now, pending)
+  prove every index in 0..calendar.dues.size {
+    if is_listed(calendar.lists.homes()[index]) { calendar.is_placed(index, later, later_pending) }
+  } by {
+    prove calendar.is_placed(index, now, pending)
+    is_due_within(
+      calendar.dues[index],
+      calendar.lists.homes()[index] / lane_count / slots_per_wheel,
+    )
+  }
+
+  unfold calendar.are_placed(later, later_pending)
+}
+
+// If the clock has no stop up to `until`, no timer is due by then.
+proof fn waits_quietly<T: Owned>(calendar: Calendar<T>, now: Tick, until: Tick) {
+  require calendar.is_ready(now), calendar.turns == 0, now <= until, calendar.is_quiet(now, until)
+
+  claim calendar.is_sound(until, wheel_count) and calendar.are_due_after(until)
+  claim calendar.lists.is_empty(slot_at(now, 0)) and calendar.lists.is_empty(slot_at(until, 0))
+
+  moves_on(calendar, now, wheel_count, until, wheel_count)
+  prove every index in 0..calendar.dues.size {
+    if calendar.is_waiting(index) { calendar.dues[index] > until }
+  } by {
+    look_at_timer(calendar, index, now)
+    is_due_within(
+      calendar.dues[index],
+      calendar.lists.homes()[index] / lane_count / slots_per_wheel,
+    )
+  }
+
+  arrives_now(slot_at(now, 0), now, wheel_count)
+  starts_a_slot(now, 0)
+  prove not calendar.stops.has(slot_at(now, 0))
+  arrives_now(slot_at(until, 0), until, wheel_count)
+  starts_a_slot(until, 0)
+  prove not calendar.stops.has(slot_at(until, 0)) by {
+    if calendar.stops.has(slot_at(until, 0)) {
+      arrival_stays(slot_at(until, 0), now, wheel_count, until, wheel_count)
+    }
+  }
+
+  unfold calendar.are_placed(now, wheel_count)
+}
+
+// A wheel has nothing more to cascade once the clock's slot there has no stop.
+proof fn finishes_a_wheel<T: Owned>(calendar: Calendar<T>, now: Tick, level: Level) {
+  require calendar.is_cascading(now, level), not calendar.stops.has(slot_at(now, level))
+
+  claim calendar.is_sound(now, level + 1)
+
+  prove every slot: Slot {
+    if calendar.stops.has(slot) {
+      earliest_start(slot, now, level + 1) <= arrival(slot, now, level)
+    }
+  } by {
+    arrives_now(slot, now, level)
+  }
+
+  moves_on(calendar, now, level, now, level + 1)
+}
+
+// A tick that starts no slot of one wheel starts none of a coarser one.
+proof fn skips_the_rest<T: Owned>(calendar: Calendar<T>, now: Tick, level: Level) {
+  require calendar.is_cascading(now, level), level > 0, digit_of(now, level - 1) != 0
+
+  claim calendar.is_sound(now, wheel_count)
+
+  prove every slot: Slot {
+    earliest_start(slot, now, wheel_count) <= arrival(slot, now, level)
+  } by {
+    arrives_now(slot, now, level)
+    starts_a_slot(now, slot / slots_per_wheel)
+  }
+
+  moves_on(calendar, now, level, now, wheel_count)
+}
+
+// A timer in a slot that's cascading belongs in a finer wheel.
+proof fn goes_down<T: Owned>(calendar: Calendar<T>, index: Int, now: Tick, level: Level) {
+  require calendar.is_sound(now, level), level > 0, rounded_down(now, level) == now
+  require 0 <= index < calendar.dues.size, is_listed(calendar.lists.homes()[index])
+  require calendar.lists.homes()[index] / lane_count == slot_at(now, level)
+
+  spec due = calendar.dues[index]
+  spec stamp = calendar.lists.records[index].stamp
+
+  claim calendar.is_stamped(index, now) and level_for(due - now) < level
+  claim if level == 1 { stamp.finest_digit() == slot_for(due, due - now) }
+
+  unfold calendar.are_placed(now, level)
+  prove calendar.is_placed(index, now, level)
+  arrives_now(slot_at(now, level), now, level)
+  is_due_within(due, level)
+  gives_its_tick(stamp, due, calendar.distant_dues[index], now)
+}
+
+proof fn lanes_are_empty<T: Owned>(calendar: Calendar<T>, slot: Slot) {
+  require every lane in 0..lane_count { not calendar.lists.homes().has(list_at(slot, lane)) }
+
+  claim calendar.lists.is_empty(slot)
+
+  prove every home in calendar.lists.homes() {
+    not is_listed(home) or home / lane_count != slot
+  } by {
+    if is_listed(home) {
+      prove not calendar.lists.homes().has(list_at(slot, home % lane_count))
+    }
+  }
+}
+
+// Taking the first turn leaves every other lane's, and its lane can be given another.
+proof fn takes_turns(turns: u64) {
+  require 0 < turns < 1 << (2 * lane_count)
+
+  spec turn = turns.trailing_zeros()
+  spec lane = turn % lane_count
+  spec rest = (turns & (turns - 1)) >> (turn & lane_count)
+  spec again = rest | (u64(1) << (lane_count + lane))
+
+  claim has_turn(turns, lane) and rest < turns
+  claim has_turn(again, lane) and again < 1 << (2 * lane_count)
+  claim every other in 0..lane_count {
+    if other != lane and has_turn(turns, other) { has_turn(rest, other) and has_turn(again, other) }
+  }
+}
+
+proof fn adds_a_turn(turns: u64, lane: Lane, is_added: Bool) {
+  require turns < 1 << lane
+
+  spec after = turns | (u64(is_added) << lane)
+
+  claim after < 1 << (lane + 1) and has_turn(after, lane) == is_added
+  claim every other in 0..lane { has_turn(after, other) == has_turn(turns, other) }
+}
