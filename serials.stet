@@ -43,6 +43,11 @@ pub fn Serials.issue(edit self, index: u32) -> Serial {
     }
   }
 
+  claim @is_numbered(index)
+  claim every other: u32 {
+    if (old self).is_numbered(other) { @is_numbered(other) }
+  }
+
   var serial = max(@latest[index], Int(index) << @block_bits) + 1
   if @owner(serial) != index {
     serial = (@latest.size + @spares_taken) << @block_bits
@@ -72,3 +77,8 @@ fn Serials.owner(self, serial: Serial) -> u32? {
 pub spec fn Serials.has_issued(self, serial: Serial) -> Bool {
   @owner(serial) is some(index) and serial <= @latest[index]
 }
+
+// Whether a record has a number that finds it.
+pub spec fn Serials.is_numbered(self, index: u32) -> Bool { @holder(@latest_of(index)) == index }
+
+pub spec fn Serials.latest_of(self, index: u32) -> Serial { @latest.get(index) else 0 }

@@ -53,9 +53,19 @@ pub type Wheel<T: Owned> {
   // The lists are sound, and each timer waits where the clock will find it on its due tick.
   claim @calendar.is_ready(@now)
   claim @size + @calendar.lists.free_count() == @capacity()
+  // A timer in a record that's worn out has a serial number for its handle.
+  claim every index: u32 {
+    if @calendar.is_waiting(index) and @records()[index].stamp.generation() == worn_out {
+      @serials.is_numbered(index)
+    }
+  }
+  claim every pub method except [advance_to] { @capacity() == (old self).capacity() }
 
 // Makes a wheel with room for `capacity` timers, whose clock reads `now`.
 pub fn Wheel.new(capacity: Capacity, now: Tick = 0) -> Wheel<T> {
+  claim result.now == now and result.size == 0 and result.capacity() == capacity
+  claim every handle: Handle { result.due_tick(handle) is none }
+
   // Zeros that are allocated first are the likeliest to get fresh pages, which cost nothing yet.
   serials = Serials.new(u32(capacity))
   Wheel { now, size: 0, calendar: Calendar.new(u32(capacity), now), serials }
@@ -63,11 +73,16 @@ pub fn Wheel.new(capacity: Capacity, now: Tick = 0) -> Wheel<T> {
 
 pub fn Wheel.capacity(self) -> Size { @records().size - 1 }
 
-pub fn Wheel.is_full(self) -> Bool { @calendar.lists.is_full() }
+pub fn Wheel.is_full(self) -> Bool {
+  claim result == (@size == @capacity())
+
+  @calendar.lists.is_full()
+}
 
 // Schedules an event for the tick `due`, which may be the current one.
 pub fn Wheel.schedule_at(edit self, due: Int, take event: T) -> ignorable Handle fails Refusal {
   claim never allocates
+  claim never panics except [Serials.issue]
   claim terminates
   claim if due < old @now {
     fails :in_the_past
@@ -78,15 +93,7 @@ pub fn Wheel.schedule_at(edit self, due: Int, take event: T) -> ignorable Handle
   }
 
   claim if fails { identical(self, old self) }
-  claim if succeeds {
-    @due_tick(result) == due and @size == old @size + 1 and @now == old @now
-  }
-
-  claim if succeeds { not (old self).has_issued(result) and @has_issued(result) }
-  claim every handle: Handle {
-    if (old self).has_issued(handle) { @has_issued(handle) }
-  }
-
+  claim if succeeds { @has_added(old self, result, due, event) }
   claim every handle: Handle {
     if (old self).has_ended(handle) { @has_ended(handle) }
   }
@@ -104,6 +111,7 @@ pub fn Wheel.schedule_at(edit self, due: Int, take event: T) -> ignorable Handle
 // Schedules a timer that has a long delay, or whose record is wearing out.
 fn Wheel.schedule_unusual(edit self, due: Tick, take event: T) -> Handle {
   proved require due >= @now, not @is_full()
+  claim @has_added(old self, result, due, event)
 
   generation = min(@next_generation(), worn_out)
   index = @calendar.add(@now, due, generation, event)
@@ -127,8 +135,20 @@ fn Wheel.records(self) -> [Record<T>] { @calendar.lists.records }
 pub fn Wheel.schedule_after(edit self, delay: Int, take event: T) -> ignorable Handle
     fails Refusal {
   claim never allocates
+  claim never panics except [Serials.issue]
   claim terminates
-  claim if fails { identical(self, old self) } else { @due_tick(result) == @now + delay }
+  claim if delay < 0 {
+    fails :in_the_past
+  } else if old @now + delay > Int.max_value() {
+    fails :beyond_last_tick
+  } else if (old self).is_full() {
+    fails :full
+  } else {
+    succeeds
+  }
+
+  claim if fails { identical(self, old self) }
+  claim if succeeds { @has_added(old self, result, @now + delay, event) }
   claim every handle: Handle {
     if (old self).has_ended(handle) { @has_ended(handle) }
   }
@@ -141,6 +161,9 @@ pub fn Wheel.schedule_after(edit self, delay: Int, take event: T) -> ignorable H
 pub fn Wheel.due_tick(self, handle: Handle) -> Tick? {
   claim never panics
   claim if @find(handle) is some(index) { result == @calendar.dues[index] } else { result is none }
+
+  // The clock never passes a timer that's waiting.
+  claim if result is some(due) { due >= @now }
 
   index = try @find(handle)
   proof look_at_timer(@calendar, index, @now)
@@ -162,19 +185,19 @@ inline fn Wheel.find(self, handle: Handle) -> u32? {
 // Cancels a timer and returns its event, or returns none if it has fired or been cancelled.
 pub fn Wheel.cancel(edit self, handle: Handle) -> ignorable T? {
   claim never allocates
+  claim never panics
   claim terminates
   claim (result is none) == ((old self).due_tick(handle) is none)
   claim if result is none { identical(self, old self) }
   claim identical(result, (old self).event_of(handle))
   claim @due_tick(handle) is none
+  claim @size == old @size - Int(result is not none) and @now == old @now
   claim every other: Handle { @has_issued(other) == (old self).has_issued(other) }
   claim every other: Handle {
     if (old self).has_ended(other) { @has_ended(other) }
   }
 
-  claim every other: Handle {
-    other == handle or @due_tick(other) == (old self).due_tick(other)
-  }
+  claim @keeps_all_but(old self, handle)
 
   index = try @find(handle)
   @size -= 1
@@ -186,6 +209,8 @@ pub fn Wheel.cancel(edit self, handle: Handle) -> ignorable T? {
 // fails, the clock stops at that tick and the other timers go on waiting.
 pub fn Wheel.advance_to<T: Owned, E>(edit self, until: Int, fire: fn(edit Wheel<T>, take T) fails E)
     fails E {
+  claim if succeeds { @now >= until and @has_nothing_due_by(until) }
+
   while @fire_next(until) is some(event) { fire(edit self, event) }
 }
 
@@ -194,18 +219,40 @@ pub fn Wheel.advance_to<T: Owned, E>(edit self, until: Int, fire: fn(edit Wheel<
 // back.
 pub fn Wheel.fire_next(edit self, until: Int) -> T? {
   claim never allocates
+  claim never panics
+  claim terminates
   claim every handle: Handle { @has_issued(handle) == (old self).has_issued(handle) }
-  claim if result is none { @now == max(old @now, until) } else { @now <= until }
+  claim if result is none { @now == max(old @now, until) } else { old @now <= @now <= until }
+  claim @size == old @size - Int(result is not none)
 
   // A timer only stops waiting by firing.
   claim every handle: Handle {
-    @find(handle) == (old self).find(handle)
-      or (@find(handle) is none and identical(result, (old self).event_of(handle)))
+    @due_tick(handle) == (old self).due_tick(handle)
+      or (@due_tick(handle) is none and identical(result, (old self).event_of(handle)))
+  }
+
+  // The event is that of one timer, which was due on this very tick and has now stopped waiting.
+  claim if result is some(event) {
+    any fired: Handle { @has_fired(old self, fired, event) }
+  }
+
+  // It only returns none when nothing is due, and then every timer goes on waiting.
+  claim if result is none {
+    @has_nothing_due_by(until) and every handle: Handle { @keeps(old self, handle) }
   }
 
   if until < @now { return none }
   event = try @calendar.fire_next(edit @now, until)
   @size -= 1
+
+  spec index = @calendar.lists.first_free
+  spec fired = (old self).handle_of(index)
+  prove (old self).find(fired) == index
+  prove every other: Handle {
+    if (old self).find(other) == index { other == fired }
+  }
+
+  prove @has_fired(old self, fired, event)
   event
 }
 
@@ -222,4 +269,54 @@ pub spec fn Wheel.has_ended(self, handle: Handle) -> Bool {
 }
 
 // The event that a handle's timer holds, if it's still waiting.
-spec fn Wheel.event_of(self, handle: Handle) -> T? { @records()[try @find(handle)].event }
+pub spec fn Wheel.event_of(self, handle: Handle) -> T? { @records()[try @find(handle)].event }
+
+// Whether a handle finds what it did before: the same event, due on the same tick, or else nothing.
+pub spec fn Wheel.keeps(self, before: Wheel<T>, handle: Handle) -> Bool {
+  @due_tick(handle) == before.due_tick(handle)
+    and identical(@event_of(handle), before.event_of(handle))
+}
+
+pub spec fn Wheel.keeps_all_but(self, before: Wheel<T>, handle: Handle) -> Bool {
+  every other: Handle { other == handle or @keeps(before, other) }
+}
+
+// Whether the only change is one more timer, whose handle has never been used.
+pub spec fn Wheel.has_added(self, before: Wheel<T>, handle: Handle, due: Int, event: T) -> Bool {
+  @due_tick(handle) == due
+    and identical(@event_of(handle), some(event))
+    and @keeps_all_but(before, handle)
+    and @size == before.size + 1
+    and @now == before.now
+    and not before.has_issued(handle)
+    and @has_issued(handle)
+    and every other: Handle {
+      if before.has_issued(other) { @has_issued(other) }
+    }
+}
+
+// Whether one timer has gone, which held `event` and was due on the tick that the clock now reads.
+pub spec fn Wheel.has_fired(self, before: Wheel<T>, handle: Handle, event: T) -> Bool {
+  before.due_tick(handle) == @now
+    and identical(before.event_of(handle), some(event))
+    and @has_ended(handle)
+    and @keeps_all_but(before, handle)
+}
+
+pub spec fn Wheel.has_nothing_due_by(self, tick: Int) -> Bool {
+  every handle: Handle {
+    if @due_tick(handle) is some(due) { due > tick }
+  }
+}
+
+// The handle of a waiting timer.
+spec fn Wheel.handle_of(self, index: u32) -> Handle {
+  require index < @records().size
+
+  generation = @records()[index].stamp.generation()
+  if generation < worn_out {
+    Handle.of(index, generation)
+  } else {
+    Handle { code: ~@serials.latest_of(index) }
+  }
+}
