@@ -34,3 +34,104 @@ fn make_call(edit timers: Wheel<Int>, call: Call) {
     :fire_next(until) => _ = timers.fire_next(until)
   }
 }
+
+// The laws below follow one timer, which is told from the others by its event.
+const watched = 0
+
+pub type OtherEvent = Int where it != watched
+
+// Anything that a game can do to a wheel. An advance's firings take turns at its reactions.
+pub type Action =
+  | schedule_at(Int, OtherEvent)
+  | schedule_after(Int, OtherEvent)
+  | cancel(Handle)
+  | fire_next(Int)
+  | advance_to(Int, List<Reaction>)
+
+// What a firing does. It can take any action, even another advance, and then it may fail.
+pub data Reaction { actions: List<Action>, is_failure: Bool }
+
+data Storm {}
+
+// What a game sees of one timer.
+pub data Watch {
+  handle: Handle,
+  due: Int,
+  // The clock's reading each time that the game was handed the timer's event.
+  fired_at: List<Int> = [],
+  // Whether the game called `cancel` on it before it had fired.
+  is_cancelled: Bool = false,
+}
+
+// A timer fires exactly once, on its due tick, unless it's cancelled first, and then it never does.
+// That holds in any wheel, whatever is done to it between calls or from within firings.
+pub fn watch_a_timer(edit timers: Wheel<Int>, due: Int, actions: [Action]) -> Watch? {
+  proved require every handle: Handle { timers.event_of(handle) != watched }
+  claim (result is none) == (due < old timers.now or (old timers).is_full())
+  claim if result is some(watch) {
+    watch.fired_at == if watch.is_cancelled { [] } else { [due] }
+  }
+
+  handle = timers.schedule_at(due, watched) catch _ { return none }
+  var watch = Watch { handle, due }
+  watch.take_actions(edit timers, actions)
+  watch.advance(edit timers, due, [])
+  watch
+}
+
+fn Watch.take_actions(edit self, edit timers: Wheel<Int>, actions: [Action]) {
+  claim if (old self).is_right(old timers) { @is_right(timers) }
+  claim @due == old @due
+
+  for action in actions {
+    invariant if (old self).is_right(old timers) { @is_right(timers) }
+    invariant @due == old @due
+
+    match action {
+      :schedule_at(due, event) => _ = timers.schedule_at(due, event) catch _ { continue }
+      :schedule_after(delay, event) => _ = timers.schedule_after(delay, event) catch _ { continue }
+      :cancel(handle) => {
+        if handle == @handle and @fired_at.is_empty() { @is_cancelled = true }
+        timers.cancel(handle)
+      }
+      :fire_next(until) => if timers.fire_next(until) is some(event) { @see_firing(timers, event) }
+      :advance_to(until, reactions) => @advance(edit timers, until, reactions)
+    }
+  }
+}
+
+fn Watch.advance(edit self, edit timers: Wheel<Int>, until: Int, reactions: [Reaction]) {
+  claim if (old self).is_right(old timers) { @is_right(timers) }
+  claim @due == old @due
+  claim if reactions.is_empty() { timers.has_nothing_due_by(until) }
+
+  var firings = 0
+  timers.advance_to(until, (edit lent, event) => {
+    @see_firing(lent, event)
+    reaction = reactions.get(firings) else return
+    firings += 1
+    @take_actions(edit lent, reaction.actions)
+    if reaction.is_failure { fail Storm {} }
+  }) catch Storm {} {}
+}
+
+fn Watch.see_firing(edit self, timers: Wheel<Int>, event: Int) {
+  if event == watched { @fired_at.push(timers.now) }
+}
+
+// Whether the timer is still waiting, or has gone for good in the way that the game saw.
+spec fn Watch.is_right(self, timers: Wheel<Int>) -> Bool {
+  (every other: Handle { other == @handle or timers.event_of(other) != watched })
+    and if @fired_at.is_empty() and not @is_cancelled {
+      timers.due_tick(@handle) == @due and timers.event_of(@handle) == watched
+    } else {
+      timers.has_ended(@handle) and @fired_at == if @is_cancelled { [] } else { [@due] }
+    }
+}
+
+// An advance goes no further than it was asked to, unless a firing moves the clock itself.
+pub fn advance_quietly(edit timers: Wheel<Int>, until: Int) {
+  claim timers.now == max(old timers.now, until)
+
+  timers.advance_to(until, (edit _, _) => {})
+}
