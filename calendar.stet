@@ -3,7 +3,7 @@
 
 import ./chains { nowhere }
 import ./lists { Lists, free_list, is_listed, look_at_home }
-import ./record { Generation, Stamp, distant_delay, gives_its_tick, no_record }
+import ./record { Generation, Links, Stamp, distant_delay, gives_its_tick, no_record }
 import ./slots {
   Lane, Level, ListNumber, Slot, Tick, arrival, arrival_stays, arrives_in_time, arrives_now,
   digit_of, earliest_start, is_due_within, lane_count, lane_for, level_for, list_at, rounded_down,
@@ -61,6 +61,7 @@ pub inline fn Calendar.add(
   proved require @is_ready(now), now <= due, not @lists.is_full()
   claim never panics
   claim @is_ready(now)
+  claim has_read_few_links()
   claim result == old @lists.first_free
     and result < @dues.size
     and not (old self).is_waiting(result)
@@ -116,6 +117,7 @@ inline fn Calendar.link(
 pub inline fn Calendar.remove(edit self, index: u32, now: Tick) -> T {
   proved require @is_ready(now), @is_waiting(index)
   claim never panics
+  claim has_read_few_links()
   claim @is_ready(now) and @has_freed(old self, index, result)
 
   spec before = self
@@ -139,6 +141,8 @@ fn Calendar.unlink_at_once(edit self, index: u32, now: Tick) {
   proved require index < @dues.size, not @lists.has_gap(), @is_stamped(index, now)
   proved require is_home(@lists.homes()[index], index, @dues[index])
   claim never panics
+  claim Links.next.calls.size <= 1 and Links.previous.calls.size <= 1
+  claim Lists.first.calls.size <= wheel_count
   claim @lists.has_moved(old @lists, index, nowhere) and @lists.has_same_timers(old @lists)
   claim identical(self, Calendar { ..old self, lists: @lists })
 
@@ -410,4 +414,11 @@ pub spec fn Calendar.has_freed(self, before: Calendar<T>, index: Int, event: T) 
     and @lists.has_same_stamps(before.lists)
     and @dues == before.dues
     and @lists.free_count() == before.lists.free_count() + 1
+}
+
+// Whether a call has done without walking a list, or searching the lists' heads.
+pub spec fn has_read_few_links() -> Bool {
+  Links.next.calls.size <= 1
+    and Links.previous.calls.size <= 2
+    and Lists.first.calls.size <= wheel_count
 }

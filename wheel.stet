@@ -5,7 +5,7 @@
 
 pub module
 
-import ./calendar { Calendar, look_at_timer }
+import ./calendar { Calendar, has_read_few_links, look_at_timer }
 import ./record { Generation, Record, worn_out }
 import ./serials { Serials }
 import ./slots { short_delay }
@@ -84,6 +84,7 @@ pub fn Wheel.schedule_at(edit self, due: Int, take event: T) -> ignorable Handle
   claim never allocates
   claim never panics except [Serials.issue]
   claim terminates
+  claim has_read_few_links()
   claim if due < old @now {
     fails :in_the_past
   } else if (old self).is_full() {
@@ -137,6 +138,7 @@ pub fn Wheel.schedule_after(edit self, delay: Int, take event: T) -> ignorable H
   claim never allocates
   claim never panics except [Serials.issue]
   claim terminates
+  claim has_read_few_links()
   claim if delay < 0 {
     fails :in_the_past
   } else if old @now + delay > Int.max_value() {
@@ -187,6 +189,7 @@ pub fn Wheel.cancel(edit self, handle: Handle) -> ignorable T? {
   claim never allocates
   claim never panics
   claim terminates
+  claim has_read_few_links()
   claim (result is none) == ((old self).due_tick(handle) is none)
   claim if result is none { identical(self, old self) }
   claim identical(result, (old self).event_of(handle))
