@@ -64,13 +64,16 @@ pub data Watch {
 }
 
 // A timer fires exactly once, on its due tick, unless it's cancelled first, and then it never does.
-// That holds in any wheel, whatever is done to it between calls or from within firings.
+// After that its handle finds nothing. This holds in any wheel, whatever is done to it between
+// calls or from within firings.
 pub fn watch_a_timer(edit timers: Wheel<Int>, due: Int, actions: [Action]) -> Watch? {
   proved require every handle: Handle { timers.event_of(handle) != watched }
   claim (result is none) == (due < old timers.now or (old timers).is_full())
   claim if result is some(watch) {
     watch.fired_at == if watch.is_cancelled { [] } else { [due] }
   }
+
+  claim if result is some(watch) { timers.due_tick(watch.handle) is none }
 
   handle = timers.schedule_at(due, watched) catch _ { return none }
   var watch = Watch { handle, due }
