@@ -3,7 +3,7 @@
 
 import ./chains { nowhere }
 import ./lists { Lists, free_list, is_listed, look_at_home }
-import ./record { Generation, Links, Stamp, distant_delay, gives_its_tick, no_record }
+import ./record { Generation, Links, distant_delay, gives_its_tick, no_record }
 import ./slots {
   Lane, Level, ListNumber, Slot, Tick, arrival, arrival_stays, arrives_in_time, arrives_now,
   digit_of, earliest_start, is_due_within, lane_count, lane_for, level_for, list_at, rounded_down,
@@ -79,7 +79,7 @@ pub inline fn Calendar.add(
   index = @lists.acquire(event)
   delay = due - now
   if delay >= distant_delay { @distant_dues[index] = due }
-  @lists.stamp(index, Stamp.new(due, delay >= distant_delay, generation))
+  @lists.stamp(index, due, delay >= distant_delay, generation)
   @dues = proof_only(@dues.with_item_at(index, due))
   proof {
     look_at_home(before.lists, index)

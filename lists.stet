@@ -7,8 +7,8 @@ import ./chains {
   Chains, adding_is_sound, all_in_last, has_a_head, look_at_head, look_at_record, nowhere,
   removing_is_sound, starts_sound,
 }
-import ./record { Record, Stamp, no_record }
-import ./slots { ListNumber, Slot, lane_count, list_count }
+import ./record { Generation, Record, no_record }
+import ./slots { ListNumber, Slot, Tick, lane_count, list_count }
 
 // In the model, the free records are in one more list.
 pub const free_list = list_count
@@ -154,14 +154,21 @@ pub inline fn Lists.release(edit self, index: u32) -> T {
   event
 }
 
-pub inline fn Lists.stamp(edit self, index: u32, take stamp: Stamp) {
+pub inline fn Lists.stamp(
+  edit self,
+  index: u32,
+  due: Tick,
+  is_distant: Bool,
+  generation: Generation,
+) {
+  claim @records[index].stamp.holds(due, is_distant, generation)
   claim @homes() == (old self).homes() and @draining == old @draining
   claim @has_same_events(old self, nowhere)
   claim every other in 0..@records.size {
-    @records[other].stamp == if other == index { stamp } else { old @records[other].stamp }
+    other == index or @records[other].stamp == old @records[other].stamp
   }
 
-  @records[index].stamp = stamp
+  @records[index].stamp.set(due, is_distant, generation)
 }
 
 // Puts a record at the front of a list.

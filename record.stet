@@ -59,15 +59,12 @@ pub const worn_out = (1 << (48 - generation_shift)) - 1
 
 pub type Generation = Int where 0 <= it <= worn_out
 
-pub inline fn Stamp.new(due: Tick, is_distant: Bool, generation: Generation) -> Stamp {
-  claim result.generation() == generation and result.is_distant() == is_distant
-  claim result.low_bits() == due & due_mask
+pub inline fn Stamp.set(edit self, due: Tick, is_distant: Bool, generation: Generation) {
+  claim @holds(due, is_distant, generation)
 
   bits = (due & due_mask) | (Int(is_distant) << due_bits) | (generation << generation_shift)
-  var stamp = Stamp {}
-  stamp.bytes.store_le32(0, u32.wrap(bits))
-  stamp.bytes.store_le16(4, u16(bits >> 32))
-  stamp
+  @bytes.store_le32(0, u32.wrap(bits))
+  @bytes.store_le16(4, u16(bits >> 32))
 }
 
 pub fn Stamp.generation(self) -> Generation { @bytes.load_le32(2) >> (generation_shift - 16) }
@@ -80,6 +77,10 @@ pub fn Stamp.delay(self, now: Tick) -> Tick { (@low_bits() - now) & due_mask }
 pub fn Stamp.finest_digit(self) -> Digit { @low_bits() % slots_per_wheel }
 
 fn Stamp.low_bits(self) -> Tick { Int(@bytes.load_le32(0)) & due_mask }
+
+pub spec fn Stamp.holds(self, due: Tick, is_distant: Bool, generation: Generation) -> Bool {
+  @low_bits() == due & due_mask and @is_distant() == is_distant and @generation() == generation
+}
 
 // Whether a stamp gives a due tick, with the help of the clock or of a tick that's kept elsewhere.
 pub spec fn Stamp.stands_for(self, due: Tick, distant_due: Tick, now: Tick) -> Bool {
