@@ -109,8 +109,9 @@ pub fn Wheel.schedule_at(edit self, due: Int, take event: T) -> ignorable Handle
   Handle.of(index, generation)
 }
 
-// Schedules a timer that has a long delay, or whose record is wearing out.
-fn Wheel.schedule_unusual(edit self, due: Tick, take event: T) -> Handle {
+// Schedules a timer that has a long delay, or whose record is wearing out. Without `inline`, the
+// busy record of bench/unusual.stet takes a fifth longer.
+inline fn Wheel.schedule_unusual(edit self, due: Tick, take event: T) -> Handle {
   proved require due >= @now, not @is_full()
   claim @has_added(old self, result, due, event)
 
