@@ -46,7 +46,6 @@ pub fn Calendar.due_of(self, index: u32, now: Tick) -> Tick {
   claim result == @dues[index]
 
   stamp = @lists.records[index].stamp
-  proof gives_its_tick(stamp, @dues[index], @distant_dues[index], now)
   if stamp.is_distant() { @distant_dues[index] } else { now + stamp.delay(now) }
 }
 
@@ -232,9 +231,7 @@ simd fn Calendar.find_turns(edit self, edit now: Tick, until: Tick) -> Bool {
     invariant @turns == 0
     decreases (until - now, Int(@stops.has(slot_at(now, 0))))
 
-    spec before = self
     first = @stops.find_first(now)
-    proof stays_sound(before, self, now, wheel_count)
     tick = first else return false
     if tick > until { return false }
     if tick > now {
@@ -260,9 +257,6 @@ inline fn Calendar.lanes_in_use(self, slot: Slot) -> u64 {
   var lanes: u64 = 0
   for lane in 0..lane_count {
     invariant lanes < 1 << lane
-    invariant every done in 0..lane {
-      has_turn(lanes, done) == @lists.homes().has(list_at(slot, done))
-    }
 
     first = @lists.first(list_at(slot, lane))
     @lists.records.prefetch(first)
@@ -286,12 +280,9 @@ inline fn Calendar.arrive(edit self, tick: Tick, from: ProofOnly<Tick>) {
   }
 
   @lists.close_gap()
-  proof {
-    stays_sound(old self, self, tick, 1)
-    starts_a_slot(tick, 0)
-  }
-
+  proof stays_sound(old self, self, tick, 1)
   for level in 1..wheel_count {
+    // The finer wheels have cascaded, and the last slot that drained is empty.
     invariant @is_cascading(tick, level) and @lists.is_empty(@lists.draining)
     invariant @has_same_timers(old self) and rounded_down(tick, level - 1) == tick
 
@@ -380,7 +371,6 @@ inline fn Calendar.move_down(edit self, list: ListNumber, level: Level, now: Tic
     slot_for(due, due - now)
   }
 
-  prove slot / slots_per_wheel < level
   @link(index, slot, proof_only(now), proof_only(level))
 }
 

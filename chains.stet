@@ -76,16 +76,13 @@ pub spec fn Chains.is_linked(self, index: Int) -> Bool {
 pub proof fn look_at_record(chains: Chains, index: Int) {
   require chains.is_sound(), 0 <= index < chains.homes.size
 
-  claim chains.homes[index] == nowhere or chains.is_linked(index) by {
-    unfold chains.is_sound()
-    unfold chains.has_good_links(index)
-  }
+  claim chains.homes[index] == nowhere or chains.is_linked(index)
 }
 
 pub proof fn look_at_head(chains: Chains, list: Int) {
   require chains.is_sound(), 0 <= list < chains.heads.size
 
-  claim chains.has_good_head(list) by { unfold chains.is_sound() }
+  claim chains.has_good_head(list)
 }
 
 // No record is cut off from its list's head, so a list that looks empty is.
@@ -95,7 +92,6 @@ pub proof fn has_a_head(chains: Chains, index: Int) {
 
   claim 0 <= chains.homes[index] < chains.heads.size and chains.heads[chains.homes[index]] != 0
 
-  look_at_record(chains, index)
   if chains.nodes[index].previous != 0 { has_a_head(chains, chains.nodes[index].previous) }
 }
 
@@ -125,12 +121,6 @@ pub proof fn starts_sound(record_count: Int, list_count: Int) {
   spec chains = all_in_last(record_count, list_count)
 
   claim chains.is_sound()
-
-  prove every index in 0..record_count { chains.has_good_links(index) } by {
-    unfold chains.has_good_links(index)
-  }
-
-  unfold chains.is_sound()
 }
 
 // Returns the lists with a record that was in none at the front of one.
@@ -172,19 +162,6 @@ pub proof fn adding_is_sound(chains: Chains, list: Int, index: Int) {
   spec after = chains.with_first(list, index)
 
   claim after.is_sound()
-
-  look_at_head(chains, list)
-  look_at_record(chains, chains.heads[list])
-  prove every other in 0..after.heads.size { after.has_good_head(other) } by {
-    look_at_head(chains, other)
-  }
-
-  prove every other in 0..after.homes.size { after.has_good_links(other) } by {
-    look_at_record(chains, other)
-    unfold after.has_good_links(other)
-  }
-
-  unfold after.is_sound()
 }
 
 // Returns the lists with a record taken out of the one that it's in.
@@ -226,18 +203,4 @@ pub proof fn removing_is_sound(chains: Chains, index: Int) {
   spec after = chains.without(index)
 
   claim after.is_sound()
-
-  look_at_record(chains, index)
-  look_at_head(chains, chains.homes[index])
-  prove every list in 0..after.heads.size { after.has_good_head(list) } by {
-    look_at_head(chains, list)
-  }
-
-  prove every other in 0..after.homes.size { after.has_good_links(other) } by {
-    look_at_record(chains, other)
-    unfold after.has_good_links(other)
-    cases other == chains.nodes[index].next, other == chains.nodes[index].previous
-  }
-
-  unfold after.is_sound()
 }

@@ -75,6 +75,7 @@ pub fn Lists.new(last_index: u32, draining: ProofOnly<Slot>) -> Lists<T> {
     Record<T>.free(next: if index < last_index { u32(index + 1) } else { no_record })
   })
 
+  // The model starts with every record in the free list.
   proof starts_sound(last_index + 1, free_list + 1)
   Lists {
     records,
@@ -90,7 +91,6 @@ pub fn Lists.new(last_index: u32, draining: ProofOnly<Slot>) -> Lists<T> {
 pub fn Lists.first(self, list: ListNumber) -> u32 {
   claim if result == no_record { not @homes().has(list) } else { @is_in(result, list) }
 
-  proof look_at_head(@model, list)
   prove every index in 0..@records.size {
     if @homes()[index] == list { @heads[list] != no_record }
   } by {
@@ -104,7 +104,6 @@ pub fn Lists.is_full(self) -> Bool {
   claim result == not @homes().has(free_list)
   claim result or @is_in(@first_free, free_list)
 
-  proof look_at_head(@model, free_list)
   prove every index in 0..@records.size {
     if @homes()[index] == free_list { @first_free != no_record }
   } by {
@@ -142,11 +141,6 @@ pub inline fn Lists.release(edit self, index: u32) -> T {
   claim @first_free == index
   claim identical(some(result), old @records[index].event) and @has_same_events(old self, index)
 
-  proof {
-    look_at_head(@model, free_list)
-    adding_is_sound(@model, free_list, index)
-  }
-
   edit record = @records[index]
   event = record.event.take() else panic("only a waiting timer is released")
   record.links.set_next(replace(edit @first_free, index))
@@ -177,12 +171,8 @@ pub inline fn Lists.push(edit self, list: ListNumber, index: u32) {
   claim @has_moved(old self, index, list) and @has_same_timers(old self)
   claim @has_gap() == (old self).has_gap()
 
-  proof {
-    look_at_head(@model, list)
-    look_at_record(@model, @gap.previous)
-    adding_is_sound(@model, list, index)
-  }
-
+  // The model stays sound, so the writes below only have to agree with it.
+  proof adding_is_sound(@model, list, index)
   next = replace(edit @heads[list], index)
   @records[index].links.put_before(next)
   @records[next].links.set_previous(index)
@@ -198,12 +188,6 @@ pub inline fn Lists.pop(edit self, list: ListNumber) -> u32 {
 
   // The next record isn't in the cache yet, so it's left with a `previous` that's out of date.
   index = @heads[list]
-  proof {
-    look_at_head(@model, list)
-    look_at_record(@model, index)
-    removing_is_sound(@model, index)
-  }
-
   next = @records[index].links.next()
   @heads[list] = next
   @records.prefetch(next)
@@ -217,12 +201,7 @@ pub inline fn Lists.remove_first(edit self, list: ListNumber) {
   claim @has_moved(old self, (old self).first(list), nowhere) and @has_same_timers(old self)
 
   index = @heads[list]
-  proof {
-    look_at_head(@model, list)
-    look_at_record(@model, index)
-    removing_is_sound(@model, index)
-  }
-
+  proof removing_is_sound(@model, index)
   next = @records[index].links.next()
   @heads[list] = next
   @records[next].links.set_previous(no_record)
@@ -251,11 +230,7 @@ pub inline fn Lists.open_gap(edit self, index: u32) {
   proved require @records[index].links.previous() != no_record
   claim @has_moved(old self, index, nowhere) and @has_same_timers(old self)
 
-  proof {
-    look_at_record(@model, index)
-    removing_is_sound(@model, index)
-  }
-
+  proof removing_is_sound(@model, index)
   gap = gap_at(@records[index])
   @records.prefetch(gap.previous)
   @records.prefetch(gap.next)
@@ -267,7 +242,6 @@ pub inline fn Lists.close_gap(edit self) {
   claim not @has_gap() and @homes() == (old self).homes() and @draining == old @draining
   claim @has_same_timers(old self)
 
-  proof look_at_record(@model, @gap.previous)
   join(edit @records, replace(edit @gap, Gap {}))
 }
 

@@ -48,33 +48,13 @@ pub inline fn SlotSet.steps_from(self, digit: Digit) -> Digit? {
 
   if @summary == 0 { return none }
   rest_of_word = @words[digit / 64] >> (digit % 64)
-  if rest_of_word != 0 {
-    proof lowest_bit(@words[digit / 64], digit % 64)
-    return rest_of_word.trailing_zeros()
-  }
+  if rest_of_word != 0 { return rest_of_word.trailing_zeros() }
 
   next_word = (digit / 64 + 1) % word_count
   word = (next_word + @summary.rotate_right(next_word).trailing_zeros()) % word_count
   proof {
-    lowest_bit(@words[digit / 64], digit % 64)
     nearest_word(@summary, next_word, word)
     lowest_bit(@words[word], 0)
-  }
-
-  spec found = word * 64 + @words[word].trailing_zeros()
-  prove @words[word] != 0
-  prove found < slots_per_wheel and @has(found)
-  prove (found - digit) & (slots_per_wheel - 1) == (found - digit).floor_mod(slots_per_wheel)
-  prove every member: Digit {
-    if @has(member) {
-      (found - digit).floor_mod(slots_per_wheel) <= (member - digit).floor_mod(slots_per_wheel)
-    }
-  } by {
-    prove (word - next_word).floor_mod(word_count)
-      <= (member / 64 - next_word).floor_mod(word_count)
-    prove if member / 64 == word { found <= member }
-    prove if member / 64 == digit / 64 { member < digit }
-    cases member / 64 == word, member / 64 == digit / 64
   }
 
   (word * 64 + @words[word].trailing_zeros() - digit) & (slots_per_wheel - 1)

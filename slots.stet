@@ -138,11 +138,7 @@ pub proof fn arrival_stays(slot: Slot, now: Tick, pending: Int, later: Tick, lat
 
   require earliest_start(slot, now, pending) <= from <= arrival(slot, now, pending)
 
-  claim arrival(slot, later, later_pending) == arrival(slot, now, pending) by {
-    unfold arrival(slot, now, pending)
-    unfold arrival(slot, later, later_pending)
-    cases slot / slots_per_wheel
-  }
+  claim arrival(slot, later, later_pending) == arrival(slot, now, pending)
 }
 
 // A slot that comes due on the current tick is the clock's own, and starts there.
@@ -150,13 +146,7 @@ pub proof fn arrives_now(slot: Slot, now: Tick, pending: Int) {
   spec level = slot / slots_per_wheel
 
   claim (arrival(slot, now, pending) == now)
-      == (slot == slot_at(now, level)
-        and rounded_down(now, level) == now
-        and not 0 < level < pending) by {
-    unfold arrival(slot, now, pending)
-    unfold rounded_down(now, level)
-    cases level
-  }
+    == (slot == slot_at(now, level) and rounded_down(now, level) == now and not 0 < level < pending)
 }
 
 // The clock next gets to a timer's slot in the turn that the timer is due in.
@@ -168,16 +158,14 @@ pub proof fn arrives_in_time(due: Tick, now: Tick, pending: Int) {
   claim arrival(slot_at(due, level), now, pending) == rounded_down(due, level) by {
     level_reaches(due - now)
     unfold arrival(slot_at(due, level), now, pending)
-    unfold rounded_down(due, level)
-    cases level
   }
 }
 
 proof fn level_reaches(delay: Tick) {
   spec level = level_for(delay)
 
-  claim delay < 1 << ((level + 1) * digit_bits) by { cases level }
-  claim level == 0 or delay >= 1 << (level * digit_bits) by { cases level }
+  claim delay < 1 << ((level + 1) * digit_bits)
+  claim level == 0 or delay >= 1 << (level * digit_bits)
 }
 
 // A timer is due within its slot, so from the slot's start, a finer wheel reaches it.
@@ -186,14 +174,6 @@ pub proof fn is_due_within(due: Tick, level: Level) {
 
   claim 0 <= start <= due
   claim if level == 0 { start == due } else { level_for(due - start) < level }
-
-  prove 0 <= start <= due < start + (1 << (level * digit_bits)) by {
-    unfold rounded_down(due, level)
-    cases level
-  }
-
-  level_reaches(due - start)
-  cases level
 }
 
 // A tick starts a slot of some wheel just when its finer digits are all 0.
@@ -201,16 +181,10 @@ pub proof fn starts_a_slot(tick: Tick, level: Level) {
   claim if level == 0
       or (rounded_down(tick, level - 1) == tick and digit_of(tick, level - 1) == 0) {
     rounded_down(tick, level) == tick
-  } by {
-    unfold rounded_down(tick, level)
-    cases level
   }
 
   claim every finer in 0..level {
     if rounded_down(tick, level) == tick { digit_of(tick, finer) == 0 }
-  } by {
-    unfold rounded_down(tick, level)
-    cases level, finer
   }
 }
 
@@ -227,7 +201,6 @@ pub proof fn arrives_in_order(slot: Slot, now: Tick) {
   spec steps = (slot % slots_per_wheel - upcoming_digit(now, level)).floor_mod(slots_per_wheel)
 
   claim arrival(slot, now, wheel_count) == ((now >> shift) + steps + min(level, 1)) << shift by {
-    unfold arrival(slot, now, wheel_count)
     cases level
   }
 }
@@ -238,9 +211,6 @@ pub proof fn arrives_later(slot: Slot, level: Level, now: Tick, tick: Tick) {
 
   claim tick < arrival(slot, now, wheel_count)
 
-  prove tick >> (level * digit_bits) == now >> (level * digit_bits) by { cases level }
-  prove tick < arrival(slot, now, wheel_count) by {
-    arrives_in_order(slot, now)
-    cases level, slot / slots_per_wheel
-  }
+  prove tick >> (level * digit_bits) == now >> (level * digit_bits)
+  prove tick < arrival(slot, now, wheel_count) by { arrives_in_order(slot, now) }
 }

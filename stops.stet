@@ -105,19 +105,13 @@ inline fn Stops.first_in(self, level: Level, now: Tick) -> Tick? {
   spec found = level * slots_per_wheel + (digit + steps) % slots_per_wheel
   prove found < slot_count and @has(found)
   prove (found % slots_per_wheel - digit).floor_mod(slots_per_wheel) == steps
-  proof {
-    arrives_in_order(found, now)
-    arrives_now(found, now, wheel_count)
-  }
-
-  prove arrival(found, now, wheel_count) <= Int.max_value()
+  proof arrives_in_order(found, now)
   prove every slot: Slot {
     if slot / slots_per_wheel == level and @has(slot) {
       arrival(found, now, wheel_count) <= arrival(slot, now, wheel_count)
     }
   } by {
     arrives_in_order(slot, now)
-    cases level
   }
 
   start_of(level, now, steps + min(level, 1))

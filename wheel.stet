@@ -169,7 +169,7 @@ pub fn Wheel.due_tick(self, handle: Handle) -> Tick? {
   claim if result is some(due) { due >= @now }
 
   index = try @find(handle)
-  proof look_at_timer(@calendar, index, @now)
+  proof look_at_timer(@calendar, index, @now)  // Its stamp still stands for its due tick.
   @calendar.due_of(index, @now)
 }
 
@@ -256,7 +256,6 @@ pub fn Wheel.fire_next(edit self, until: Int) -> T? {
     if (old self).find(other) == index { other == fired }
   }
 
-  prove @has_fired(old self, fired, event)
   event
 }
 

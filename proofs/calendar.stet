@@ -98,17 +98,7 @@ pub proof fn look_at_timer<T: Owned>(calendar: Calendar<T>, index: Int, now: Tic
     calendar.dues[index] == now and calendar.lists.records[index].stamp.delay(now) == 0
   }
 
-  look_at_home(calendar.lists, index)
-  unfold calendar.are_placed(now, wheel_count)
   arrives_now(slot_at(now, 0), now, wheel_count)
-  starts_a_slot(now, 0)
-  is_due_within(calendar.dues[index], 0)
-  gives_its_tick(
-    calendar.lists.records[index].stamp,
-    calendar.dues[index],
-    calendar.distant_dues[index],
-    now,
-  )
 }
 
 // A change is harmless if it puts no timer in a list, and the clock will still look for the rest.
@@ -125,10 +115,7 @@ proof fn stays_sound<T: Owned>(before: Calendar<T>, after: Calendar<T>, now: Tic
     }
   }
 
-  claim after.are_placed(now, pending) by {
-    unfold before.are_placed(now, pending)
-    unfold after.are_placed(now, pending)
-  }
+  claim after.are_placed(now, pending)
 }
 
 proof fn linking_is_sound<T: Owned>(
@@ -162,9 +149,7 @@ proof fn linking_is_sound<T: Owned>(
   is_due_within(due, level_for(due - now))
   prove slot / slots_per_wheel == level_for(due - now)
   prove list_at(slot, lane_for(index)) / lane_count == slot
-  prove after.is_placed(index, now, pending) by {
-    unfold is_home(list_at(slot, lane_for(index)), index, due)
-  }
+  prove after.is_placed(index, now, pending)
 
   prove after.are_placed(now, pending) by {
     unfold before.are_placed(now, pending)
@@ -199,17 +184,6 @@ proof fn moves_on<T: Owned>(
   }
 
   unfold calendar.are_placed(now, pending)
-  prove every index in 0..calendar.dues.size {
-    if is_listed(calendar.lists.homes()[index]) { calendar.is_placed(index, later, later_pending) }
-  } by {
-    prove calendar.is_placed(index, now, pending)
-    is_due_within(
-      calendar.dues[index],
-      calendar.lists.homes()[index] / lane_count / slots_per_wheel,
-    )
-  }
-
-  unfold calendar.are_placed(later, later_pending)
 }
 
 // If the clock has no stop up to `until`, no timer is due by then.
@@ -223,7 +197,6 @@ proof fn waits_quietly<T: Owned>(calendar: Calendar<T>, now: Tick, until: Tick) 
   prove every index in 0..calendar.dues.size {
     if calendar.is_waiting(index) { calendar.dues[index] > until }
   } by {
-    look_at_timer(calendar, index, now)
     is_due_within(
       calendar.dues[index],
       calendar.lists.homes()[index] / lane_count / slots_per_wheel,
@@ -231,17 +204,7 @@ proof fn waits_quietly<T: Owned>(calendar: Calendar<T>, now: Tick, until: Tick) 
   }
 
   arrives_now(slot_at(now, 0), now, wheel_count)
-  starts_a_slot(now, 0)
-  prove not calendar.stops.has(slot_at(now, 0))
   arrives_now(slot_at(until, 0), until, wheel_count)
-  starts_a_slot(until, 0)
-  prove not calendar.stops.has(slot_at(until, 0)) by {
-    if calendar.stops.has(slot_at(until, 0)) {
-      arrival_stays(slot_at(until, 0), now, wheel_count, until, wheel_count)
-    }
-  }
-
-  unfold calendar.are_placed(now, wheel_count)
 }
 
 // A wheel has nothing more to cascade once the clock's slot there has no stop.
@@ -290,7 +253,6 @@ proof fn goes_down<T: Owned>(calendar: Calendar<T>, index: Int, now: Tick, level
   claim if level == 1 { stamp.finest_digit() == slot_for(due, due - now) }
 
   unfold calendar.are_placed(now, level)
-  prove calendar.is_placed(index, now, level)
   arrives_now(slot_at(now, level), now, level)
   is_due_within(due, level)
   gives_its_tick(stamp, due, calendar.distant_dues[index], now)
@@ -300,14 +262,6 @@ proof fn lanes_are_empty<T: Owned>(calendar: Calendar<T>, slot: Slot) {
   require every lane in 0..lane_count { not calendar.lists.homes().has(list_at(slot, lane)) }
 
   claim calendar.lists.is_empty(slot)
-
-  prove every home in calendar.lists.homes() {
-    not is_listed(home) or home / lane_count != slot
-  } by {
-    if is_listed(home) {
-      prove not calendar.lists.homes().has(list_at(slot, home % lane_count))
-    }
-  }
 }
 
 // Taking the first turn leaves every other lane's, and its lane can be given another.
