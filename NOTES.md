@@ -14,7 +14,7 @@ None. SPEC.md leaves the wheels' sizes, the order within a tick and distant dead
 
 ## Other rules
 - An advance to a tick that has passed does nothing, and isn't an error, since a firing may itself have advanced the clock further.
-- If a request is both in the past and to a full wheel, it's refused as `:in_the_past`.
+- If a request is both in the past and to a full wheel, it's refused as `:in_the_past`. If it's both beyond the last tick and to a full wheel, it's refused as `:beyond_last_tick`.
 - A refused event isn't handed back. A caller whose events can't be copied should ask `is_full()` first.
 - A wheel's capacity is at most 2^32 - 1, since its links have 32 bits.
 - A wheel never repeats a handle, so it panics if it runs out of them. That takes at least 9 × 10^17 timers, which is 290 years at one every 10 ns.

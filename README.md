@@ -60,15 +60,32 @@ That machine takes about half as long when it's quiet. bench/unusual.stet times 
 A slot cascades all at once, so an advance that reaches a crowded slot takes longer than the others. The slowest frame of the farm in test/million.stet takes about a millisecond.
 
 ## What's proved
-These are proved of calls that return, for a wheel of Int events. "Waiting" means that `due_tick` finds the timer.
-- Once a timer has stopped waiting, its handle cancels nothing, whatever is scheduled, cancelled or fired by `fire_next` later (proved.stet).
-- `schedule_at` refuses exactly when the tick has passed or `is_full()` is true. A refusal from either way of scheduling changes nothing, and otherwise the timer is waiting for the tick that you asked for.
-- `cancel` returns that timer's event and stops it waiting. Every other timer goes on waiting for the same tick.
-- A timer stops waiting during `fire_next` only if that call returns its event.
-- Scheduling, cancelling and `fire_next` never allocate, and nor does a whole frame of the farm in test/million.stet.
-- The arithmetic that picks a timer's slot never picks one that comes due after the timer, and picks a finer wheel once the clock reaches a coarse slot.
+These hold after any sequence of calls, with any capacity and for every tick. "Waiting" means that `due_tick` finds the timer.
+- **A timer fires exactly once, on its due tick, unless you cancel it first, and then it never fires.** That holds however you step the clock, and whatever a firing does through the wheel's calls: it may schedule, cancel, advance again or fail (`watch_a_timer` in proved.stet).
+- **An old handle cancels nothing.** Once a timer has stopped waiting, its handle never finds another, and no handle is given out twice.
+- **`is_full()` is true just when `size` is the capacity.** `size` starts at 0, and goes up or down by one as each timer starts or stops waiting.
+- **Scheduling refuses just when** the tick has passed, is too large for an Int, or the wheel is full, and it gives the first of those reasons that applies. A refusal changes nothing. Otherwise the new timer holds your event, and waits for the tick that you asked for.
+- **`cancel`** returns that timer's event and stops it waiting. If it wasn't waiting, nothing changes.
+- **`fire_next`** returns the event of one waiting timer, with the clock on that timer's due tick. It returns none only if nothing is due by `until`. The clock never goes back, never moves beyond `until`, and never passes a waiting timer.
+- **Those calls disturb no other timer.** Each goes on waiting, with the same event and for the same tick.
+- **`advance_to`,** unless a firing fails, doesn't return until the clock has reached `until` and nothing is due by then. With a closure that does nothing, it goes no further.
+- **Scheduling, cancelling and `fire_next` always end, and never allocate.** Nor does a whole frame of the farm in test/million.stet allocate.
+- **Cancelling, `due_tick` and `fire_next` never panic.** Scheduling can only panic while it numbers a record that has held about a million timers.
+- **Scheduling and cancelling walk no list.** Each reads at most three links, and looks up the first timer of at most seven lists.
+
+They rest on a claim on `Wheel` itself, which every call has to keep: the linked lists are sound, and each timer waits where the clock will find it on its due tick.
+
+### Where the proofs stop
+- They're for Int events, and most are made again for the event types in demo/, bench/ and test/. The code never looks inside an event. Text, optional events and those that can't be copied are only tested.
+- `advance_to` is proved for the closures that this package gives it, of which the one in proved.stet makes any calls in any order. It isn't proved to end, since a firing can keep adding timers. A closure that replaces the whole wheel isn't covered.
+- They say nothing about a handle that's used in another wheel.
 
 ## What's only tested
-That the linked lists stay sound isn't proved, so neither is what depends on it: that each timer fires exactly once and on its due tick, that a cancelled one never fires, that scheduling disturbs no other timer, that advancing leaves the other timers' due ticks alone, that the clock stops at each slot in use, and that `is_full()` is true just when the wheel is at its capacity. tests/model.tests checks those against a plain list, with timers added and cancelled during firings, and three of the programs in test/ check the firings of a million timers. Constant time isn't proved either: scheduling has no loop, and cancelling has one over the seven wheels.
+- **Constant time.** The proof counts links, and wouldn't notice some other loop, such as a search of the records. test/constant_time.stet fails if scheduling and cancelling are 20 times slower among a million timers on one tick than among a thousand, whether that tick is distant, cascaded or half fired.
+- **That handles last** for 9 × 10^17 timers (serials.tests). Running out of them is checked at run time, and panics.
+- **That a failed firing leaves the clock on its tick,** and that `advance_to` passes the failure on.
+- **That a firing which schedules or cancels doesn't make an advance overshoot** `until`.
 
-Indexes and sums that aren't proved safe are checked at run time.
+tests/model.tests checks those last two, and what the calls return, against a plain list. It stops partway through crowded ticks, fails firings and advances from within them. Three of the programs in test/ check the firings of a million timers.
+
+A build keeps a run-time check on some indexes and sums, even where a proof shows that it can't fail.
