@@ -152,6 +152,23 @@ test "a timer that's added during a firing fires in the same advance, even on th
   expect wheel.now == 200_000 and wheel.size == 1
 }
 
+test "hens that keep trying again at once don't hold up the feed that they're waiting for" {
+  hen_count = each(1..=20)
+  var wheel = Wheel<Text>.new(hen_count + 1), has_feed = false, tries = 0
+  wheel.schedule_at(10, "feed")
+  for _ in 0..hen_count { wheel.schedule_at(10, "hen") }
+  wheel.advance_to(10, (edit timers, event) => {
+    if event == "feed" { has_feed = true }
+    if not has_feed {
+      tries += 1
+      expect tries <= hen_count
+      timers.schedule_after(0, event)
+    }
+  })
+
+  expect has_feed and wheel.size == 0
+}
+
 test "the first timer to fire can cancel the rest of its tick, but not itself" {
   var wheel = Wheel<Int>.new(20), fired = 0
   handles = List.filled_by(20, n => wheel.schedule_at(100_000, n))
