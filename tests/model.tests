@@ -1,10 +1,11 @@
 // Runs the wheel beside a plain list of timers, and checks its every answer against that list. The
-// order within a tick is free, so the list judges each firing instead of predicting it.
+// order within a round is free, so the list judges each firing instead of predicting it.
 
 import random
 import wheel { Handle, Wheel }
 
-type Timer { event: Int, due: Int }
+// A tick fires in rounds, and a timer that's added once one has begun is in the next.
+type Timer { event: Int, due: Int, round: Int }
 
 type Trial {
   capacity: Size,
@@ -12,6 +13,7 @@ type Trial {
   waiting: List<Timer> = [],
   // Every handle that was ever given out. A timer's event is its position here.
   handles: List<Handle> = [],
+  last_fired: Timer? = none,
 }
 
 // A number of ticks near a power of two, since that's where wheels meet.
@@ -72,8 +74,7 @@ fn Trial.schedule(edit self, edit timers: Wheel<Int>, delay: Int) {
   } else if @waiting.size == @capacity {
     expect timers.schedule_after(delay, event) fails :full
   } else {
-    @handles.push(timers.schedule_after(delay, event))
-    @waiting.push(Timer { event, due: @now + delay })
+    @add_timer(timers.schedule_after(delay, event), @now + delay)
   }
 }
 
@@ -84,9 +85,14 @@ fn Trial.schedule_at(edit self, edit timers: Wheel<Int>, due: Int) {
   } else if @waiting.size == @capacity {
     expect timers.schedule_at(due, event) fails :full
   } else {
-    @handles.push(timers.schedule_at(due, event))
-    @waiting.push(Timer { event, due })
+    @add_timer(timers.schedule_at(due, event), due)
   }
+}
+
+fn Trial.add_timer(edit self, handle: Handle, due: Int) {
+  round = if @last_fired is some(last) and last.due == due { last.round + 1 } else { 0 }
+  @waiting.push(Timer { event: @handles.size, due, round })
+  @handles.push(handle)
 }
 
 fn Trial.cancel(edit self, edit timers: Wheel<Int>, event: Int) {
@@ -128,9 +134,10 @@ fn Trial.advance(edit self, edit timers: Wheel<Int>, until: Int, reactions: [Rea
 fn Trial.check_firing(edit self, timers: Wheel<Int>, until: Int, event: Int) {
   timer = @take_timer(event) else panic("timer {event} fired when it wasn't waiting")
   expect timers.now == timer.due and @now <= timer.due <= until
-  expect @waiting.all(other => other.due >= timer.due)
+  expect @waiting.all(other => (other.due, other.round) >= (timer.due, timer.round))
   expect timers.due_tick(@handles[event]) is none
   @now = timer.due
+  @last_fired = timer
 }
 
 // Checks that the clock has got to `until`, and has left no timer behind.
