@@ -6,7 +6,7 @@ None. SPEC.md leaves the wheels' sizes, the order within a tick and distant dead
 ## Rules that must always hold
 1. A timer that I haven't cancelled fires exactly once, on its due tick, however far away that is and however I step the clock.
 2. A timer that I've cancelled never fires, and cancelling it disturbs no other timer.
-3. Both of those hold when I add or cancel timers while another is firing, even on the same tick.
+3. Both of those hold when I add or cancel timers while another is firing, even on the same tick. However many I add to a tick, they don't keep another timer from firing.
 4. An old handle never cancels a newer timer, however often its record has been reused.
 5. A full wheel refuses my request and loses nothing, and a wheel with room doesn't call itself full.
 6. Scheduling and cancelling take a fixed number of steps, however many timers are waiting.

@@ -36,8 +36,8 @@ demo/main.stet is a longer example. To try it, `stet build demo/main.stet -o tmp
 | `now`, `size`, `capacity()`, `is_full()` | The clock, the number of waiting timers, and the room for them. |
 
 - **Ticks** go from 0 to the largest Int, and you decide how long one is. No deadline in that range is too distant, and the clock jumps over empty stretches.
-- **Within a tick,** timers don't fire in the order they were scheduled, but the same calls always give the same order.
-- **A timer for the current tick** fires in the advance that's under way, or else in the next, before the clock moves on. So one that always schedules itself again with a delay of 0 never lets its advance end.
+- **Within a tick,** timers fire in rounds, each of which takes all that are due as it starts. Within a round they don't fire in the order they were scheduled, but the same calls always give the same order.
+- **A timer for the current tick** fires in the advance that's under way, or else in the next, before the clock moves on. If that tick has begun firing, the timer waits for its next round, so it can't hold up the timers that are already there. But one that always schedules itself again with a delay of 0 never lets its advance end.
 - **A timer that's firing** has already left the wheel. Its record is free for a new timer, and its handle finds nothing.
 - **A handle** belongs to the wheel that it came from. In another wheel it may match some other timer.
 
@@ -71,7 +71,7 @@ These hold after any sequence of calls, with any capacity and for every tick. "W
 - **`advance_to`,** unless a firing fails, doesn't return until the clock has reached `until` and nothing is due by then. With a closure that does nothing, it goes no further.
 - **Scheduling, cancelling and `fire_next` always end, and never allocate.** Nor does a whole frame of the farm in test/million.stet allocate.
 - **Cancelling, `due_tick` and `fire_next` never panic.** Scheduling can only panic while it numbers a record that has held about a million timers.
-- **Scheduling and cancelling walk no list.** Each reads at most three links, and looks up the first timer of at most seven lists.
+- **Scheduling and cancelling walk no list.** Each reads at most three links, and looks up the first timer of at most eight lists.
 
 They rest on a claim on `Wheel` itself, which every call has to keep: the linked lists are sound, and each timer waits where the clock will find it on its due tick.
 
@@ -83,9 +83,10 @@ They rest on a claim on `Wheel` itself, which every call has to keep: the linked
 ## What's only tested
 - **Constant time.** The proof counts links, and wouldn't notice some other loop, such as a search of the records. test/constant_time.stet fails if scheduling and cancelling are 20 times slower among a million timers on one tick than among a thousand, whether that tick is distant, cascaded or half fired.
 - **That handles last** for 9 × 10^17 timers (serials.tests). Running out of them is checked at run time, and panics.
+- **That a tick fires in rounds.** The proofs let timers on one tick fire in any order, so they'd allow endless new ones to hold up an old one. tests/fairness.tests keeps adding to a tick, and fails if any timer is held up.
 - **That a failed firing leaves the clock on its tick,** and that `advance_to` passes the failure on.
 - **That a firing which schedules or cancels doesn't make an advance overshoot** `until`.
 
-tests/model.tests checks those last two, and what the calls return, against a plain list. It stops partway through crowded ticks, fails firings and advances from within them. Three of the programs in test/ check the firings of a million timers.
+tests/model.tests checks those last three, and what the calls return, against a plain list. It stops partway through crowded ticks, fails firings and advances from within them. Three of the programs in test/ check the firings of a million timers.
 
 A build keeps a run-time check on some indexes and sums, even where a proof shows that it can't fail.

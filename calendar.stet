@@ -5,9 +5,9 @@ import ./chains { nowhere }
 import ./lists { Lists, free_list, is_listed, look_at_home }
 import ./record { Generation, Links, distant_delay, gives_its_tick, no_record }
 import ./slots {
-  Lane, Level, ListNumber, Slot, Tick, arrival, arrival_stays, arrives_in_time, arrives_now,
+  Lane, Level, ListNumber, Place, Slot, Tick, arrival, arrival_stays, arrives_in_time, arrives_now,
   digit_of, earliest_start, is_due_within, lane_count, lane_for, level_for, list_at, rounded_down,
-  slot_at, slot_for, slots_per_wheel, starts_a_slot, wheel_count,
+  slot_at, slot_for, slots_per_wheel, starts_a_slot, this_round, wheel_count,
 }
 import ./stops { Stops }
 
@@ -18,8 +18,8 @@ pub type Calendar<T: Owned> {
   // The due tick of each record whose stamp says that it's distant.
   distant_dues: List<Tick>,
   stops: Stops,
-  // The lanes of the current tick fire a timer each in turn, so each has time to fetch its next
-  // record. This has a bit for each lane that's left in this round, and above those, for the next.
+  // The round's lanes fire a timer each in turn, so each has time to fetch its next record. This
+  // has a bit for each lane that's left in this pass over them, and above those, for the next.
   turns: u64,
   // The tick that each record's timer was scheduled for.
   pub readonly dues: ProofOnly<List<Tick>>,
@@ -35,7 +35,7 @@ pub fn Calendar.new(last_index: u32, now: Tick) -> Calendar<T> {
 
   // Zeros that are allocated first are the likeliest to get fresh pages, which cost nothing yet.
   distant_dues: List<Tick> = List.filled(Int(last_index) + 1, 0)
-  lists = Lists<T>.new(last_index, draining: proof_only(slot_at(now, 0)))
+  lists = Lists<T>.new(last_index)
   proof look_at_home(lists, no_record)
   Calendar { lists, dues: proof_only(distant_dues), distant_dues, stops: Stops.new(), turns: 0 }
 }
@@ -141,11 +141,14 @@ fn Calendar.unlink_at_once(edit self, index: u32, now: Tick) {
   proved require is_home(@lists.homes()[index], index, @dues[index])
   claim never panics
   claim Links.next.calls.size <= 1 and Links.previous.calls.size <= 1
-  claim Lists.first.calls.size <= wheel_count
+  claim Lists.first.calls.size <= wheel_count + 1
   claim @lists.has_moved(old @lists, index, nowhere) and @lists.has_same_timers(old @lists)
   claim identical(self, Calendar { ..old self, lists: @lists })
 
-  // A record doesn't say which wheel it's in, so each is tried.
+  // A record doesn't say whether it's in the round or which wheel it's in, so each is tried.
+  firing = list_at(this_round, lane_for(index))
+  if @lists.first(firing) == index { return @lists.remove_first(firing) }
+
   due = @due_of(index, now)
   spec home = @lists.homes()[index]
   for level in 0..wheel_count {
@@ -180,7 +183,7 @@ pub inline fn Calendar.fire_next(edit self, edit now: Tick, until: Tick) -> T? {
     turn = @turns.trailing_zeros()
     lane = turn % lane_count
     other_turns = (@turns & (@turns - 1)) >> (turn & lane_count)
-    list = list_at(slot_at(now, 0), lane)
+    list = list_at(this_round, lane)
     if @lists.first(list) == no_record {
       @turns = other_turns  // The rest of this lane was cancelled.
       proof stays_sound(before, self, now, wheel_count)
@@ -205,16 +208,13 @@ pub inline fn Calendar.fire_next(edit self, edit now: Tick, until: Tick) -> T? {
     return event
   }
 
-  spec before = self
   proof waits_quietly(self, now, until)
   now = until
-  @lists.start_draining(proof_only(slot_at(until, 0)))
-  proof stays_sound(before, self, now, wheel_count)
   none
 }
 
-// Moves the clock to the next tick that has a timer to fire, and gives its lanes their turns.
-// Returns false if there's none by `until`.
+// Moves the clock to the next tick that has a timer to fire, and starts a round there. Returns
+// false if there's none by `until`.
 //
 // Besides testing the lanes at once, `simd` keeps this from being inlined into a caller's loop,
 // which would then run short of registers.
@@ -224,7 +224,7 @@ simd fn Calendar.find_turns(edit self, edit now: Tick, until: Tick) -> Bool {
   claim terminates
   claim @is_ready(now) and old now <= now <= until and @has_same_timers(old self)
   claim result == (@turns != 0)
-  claim if result { @are_in_use(slot_at(now, 0), @turns) } else { @is_quiet(now, until) }
+  claim if result { @are_in_use(this_round, @turns) } else { @is_quiet(now, until) }
 
   loop {
     invariant @is_ready(now) and old now <= now <= until and @has_same_timers(old self)
@@ -234,31 +234,45 @@ simd fn Calendar.find_turns(edit self, edit now: Tick, until: Tick) -> Bool {
     first = @stops.find_first(now)
     tick = first else return false
     if tick > until { return false }
+
+    spec with_gap = self
+    @lists.close_gap()
+    proof stays_sound(with_gap, self, now, wheel_count)
     if tick > now {
       @arrive(tick, proof_only(now))
       now = tick
     }
 
-    slot = slot_at(tick, 0)
-    if not @stops.has(slot) { continue }
-    spec arrived = self
-    @stops.remove(slot)
-    @turns = @lanes_in_use(slot)
-    proof stays_sound(arrived, self, now, wheel_count)
+    if @stops.has(slot_at(now, 0)) { @start_round(now) }
     if @turns != 0 { return true }
   }
 }
 
-// Returns a bit for each of a slot's lanes that has a timer, and fetches their first records.
-inline fn Calendar.lanes_in_use(self, slot: Slot) -> u64 {
+// Moves the current tick's timers out of their slot, and gives their lanes their turns.
+inline fn Calendar.start_round(edit self, now: Tick) {
+  proved require @is_ready(now), @turns == 0, not @lists.has_gap()
   claim never panics
-  claim @are_in_use(slot, result)
+  claim @is_ready(now) and @has_same_timers(old self)
+  claim @are_in_use(this_round, @turns) and not @stops.has(slot_at(now, 0))
+
+  slot = slot_at(now, 0)
+  proof round_is_over(self, now)
+  @stops.remove(slot)
+  @lists.move_to_round(slot)
+  @turns = @lanes_in_use(this_round)
+  proof round_is_sound(old self, self, now)
+}
+
+// Returns a bit for each of a place's lanes that has a timer, and fetches their first records.
+inline fn Calendar.lanes_in_use(self, place: Place) -> u64 {
+  claim never panics
+  claim @are_in_use(place, result)
 
   var lanes: u64 = 0
   for lane in 0..lane_count {
     invariant lanes < 1 << lane
 
-    first = @lists.first(list_at(slot, lane))
+    first = @lists.first(list_at(place, lane))
     @lists.records.prefetch(first)
     proof adds_a_turn(lanes, lane, first != no_record)
     lanes |= u64(first != no_record) << lane
@@ -269,20 +283,20 @@ inline fn Calendar.lanes_in_use(self, slot: Slot) -> u64 {
 
 // Cascades each coarse slot that starts at the tick which the clock is moving to.
 inline fn Calendar.arrive(edit self, tick: Tick, from: ProofOnly<Tick>) {
-  proved require @is_ready(from), @turns == 0, from < tick <= @stops.quiet_until
+  proved require @is_ready(from), @turns == 0, not @lists.has_gap()
+  proved require from < tick <= @stops.quiet_until
   claim never panics
   claim terminates
-  claim @is_ready(tick) and @has_same_timers(old self) and @turns == 0
+  claim @is_ready(tick) and @has_same_timers(old self)
+  claim @turns == 0 and not @lists.has_gap()
 
   proof {
-    waits_quietly(self, from, from)
+    round_is_over(self, from)
     moves_on(self, from, wheel_count, tick, 1)
   }
 
-  @lists.close_gap()
-  proof stays_sound(old self, self, tick, 1)
   for level in 1..wheel_count {
-    // The finer wheels have cascaded, and the last slot that drained is empty.
+    // The finer wheels have cascaded, and the last place that drained is empty.
     invariant @is_cascading(tick, level) and @lists.is_empty(@lists.draining)
     invariant @has_same_timers(old self) and rounded_down(tick, level - 1) == tick
 
@@ -297,7 +311,7 @@ inline fn Calendar.arrive(edit self, tick: Tick, from: ProofOnly<Tick>) {
   }
 
   spec cascaded = self
-  @lists.start_draining(proof_only(slot_at(tick, 0)))
+  @lists.start_draining(proof_only(this_round))
   proof stays_sound(cascaded, self, tick, wheel_count)
 }
 
@@ -376,7 +390,7 @@ inline fn Calendar.move_down(edit self, list: ListNumber, level: Level, now: Tic
 
 // Whether each timer waits where the clock will find it on its due tick. This holds between calls.
 pub spec fn Calendar.is_ready(self, now: Tick) -> Bool {
-  @is_sound(now, wheel_count) and @has_no_strays() and @lists.draining == slot_at(now, 0)
+  @is_sound(now, wheel_count) and @has_no_strays() and @lists.draining == this_round
 }
 
 pub spec fn Calendar.is_waiting(self, index: Int) -> Bool {
@@ -410,5 +424,5 @@ pub spec fn Calendar.has_freed(self, before: Calendar<T>, index: Int, event: T) 
 pub spec fn has_read_few_links() -> Bool {
   Links.next.calls.size <= 1
     and Links.previous.calls.size <= 2
-    and Lists.first.calls.size <= wheel_count
+    and Lists.first.calls.size <= wheel_count + 1
 }

@@ -204,3 +204,23 @@ pub proof fn removing_is_sound(chains: Chains, index: Int) {
 
   claim after.is_sound()
 }
+
+// Returns the lists with all of one's records moved to another, which was empty.
+pub spec fn Chains.with_list_moved(self, from: Int, to: Int) -> Chains {
+  require 0 <= from < @heads.size, 0 <= to < @heads.size
+
+  Chains {
+    ..self,
+    homes: @homes.map(home => if home == from { to } else { home }),
+    heads: @heads.with_item_at(to, @heads[from]).with_item_at(from, 0),
+  }
+}
+
+pub proof fn moving_is_sound(chains: Chains, from: Int, to: Int) {
+  require chains.is_sound(), 0 <= from < chains.heads.size, 0 <= to < chains.heads.size
+  require from != to, not chains.homes.has(to)
+
+  spec after = chains.with_list_moved(from, to)
+
+  claim after.is_sound()
+}

@@ -1,14 +1,14 @@
 // The one array of records, and the doubly linked lists that run through it.
 //
-// A record is free, or in one of the slots' lists, or on its way from one to another. The claims
+// A record is free, or in one of the places' lists, or on its way from one to another. The claims
 // here say how each call moves it, so that no other module has to think about links.
 
 import ./chains {
-  Chains, adding_is_sound, all_in_last, has_a_head, look_at_head, look_at_record, nowhere,
-  removing_is_sound, starts_sound,
+  Chains, adding_is_sound, all_in_last, has_a_head, look_at_head, look_at_record, moving_is_sound,
+  nowhere, removing_is_sound, starts_sound,
 }
 import ./record { Generation, Record, no_record }
-import ./slots { ListNumber, Slot, Tick, lane_count, list_count }
+import ./slots { ListNumber, Place, Slot, Tick, lane_count, list_at, list_count, this_round }
 
 // In the model, the free records are in one more list.
 pub const free_list = list_count
@@ -24,8 +24,8 @@ pub type Lists<T: Owned> {
   // The last cancel's neighbors are seldom in the cache, and writing to them would hold up every
   // later write. So they're fetched, and only joined before the links are next followed.
   gap: Gap,
-  // The one slot whose lists may be popped, because it's firing or cascading.
-  pub readonly draining: ProofOnly<Slot>,
+  // The one place whose lists may be popped, because it's firing or cascading.
+  pub readonly draining: ProofOnly<Place>,
   model: ProofOnly<Chains>,
 }
   claim 0 < @records.size <= 1 << 32 and @model.homes.size == @records.size
@@ -42,7 +42,7 @@ spec fn agrees<T: Owned>(
   index: Int,
   model: Chains,
   gap: Gap,
-  draining: Slot,
+  draining: Place,
 ) -> Bool {
   require model.has_valid_sizes(), 0 <= index < model.homes.size
 
@@ -56,7 +56,7 @@ spec fn agrees<T: Owned>(
 }
 
 // Whether there's no gap, or it's between two neighbors in a list that isn't draining.
-spec fn is_gap(gap: Gap, model: Chains, draining: Slot) -> Bool {
+spec fn is_gap(gap: Gap, model: Chains, draining: Place) -> Bool {
   require model.has_valid_sizes()
 
   if gap.previous == no_record { return gap.next == no_record }
@@ -67,8 +67,8 @@ spec fn is_gap(gap: Gap, model: Chains, draining: Slot) -> Bool {
 }
 
 // Makes empty lists, and free records whose indexes go up to `last_index`.
-pub fn Lists.new(last_index: u32, draining: ProofOnly<Slot>) -> Lists<T> {
-  claim result.records.size == last_index + 1 and result.draining == draining
+pub fn Lists.new(last_index: u32) -> Lists<T> {
+  claim result.records.size == last_index + 1 and result.draining == this_round
   claim every index in 1..result.records.size { result.homes()[index] == free_list }
 
   records = List.filled_by(Int(last_index) + 1, index => {
@@ -82,7 +82,7 @@ pub fn Lists.new(last_index: u32, draining: ProofOnly<Slot>) -> Lists<T> {
     first_free: if last_index > 0 { 1 } else { no_record },
     heads: Box.of([no_record; list_count]),
     gap: Gap {},
-    draining,
+    draining: proof_only(this_round),
     model: proof_only(all_in_last(last_index + 1, free_list + 1)),
   }
 }
@@ -254,13 +254,39 @@ inline fn join<T: Owned>(edit records: [Record<T>], gap: Gap) {
   records[gap.next].links.set_previous(gap.previous)
 }
 
-// Tells the proofs that another slot is draining. It does nothing at run time.
-pub inline fn Lists.start_draining(edit self, slot: ProofOnly<Slot>) {
-  proved require @is_empty(@draining), not @has_gap() or @is_empty(slot)
-  claim @draining == slot and @homes() == (old self).homes() and identical(@records, old @records)
+// Moves all of a slot's records into the round, each to the lane that it was in.
+pub inline fn Lists.move_to_round(edit self, slot: Slot) {
+  proved require not @has_gap(), @draining == this_round, @is_empty(this_round)
+  claim @has_moved_lanes(old self, slot, lane_count)
+
+  for lane in 0..lane_count {
+    invariant @has_moved_lanes(old self, slot, lane)
+
+    @move_list(list_at(slot, lane), list_at(this_round, lane))
+  }
+}
+
+inline fn Lists.move_list(edit self, from: ListNumber, to: ListNumber) {
+  proved require not @has_gap(), from != to, to / lane_count == @draining, not @homes().has(to)
+  claim identical(@records, old @records) and @draining == old @draining and not @has_gap()
+  claim @free_count() == (old self).free_count()
+  claim every index in 0..@records.size {
+    home = (old self).homes()[index]
+    @homes()[index] == if home == from { to } else { home }
+  }
+
+  proof moving_is_sound(@model, from, to)
+  @heads[to] = replace(edit @heads[from], no_record)
+  @model = proof_only(@model.with_list_moved(from, to))
+}
+
+// Tells the proofs that another place is draining. It does nothing at run time.
+pub inline fn Lists.start_draining(edit self, place: ProofOnly<Place>) {
+  proved require @is_empty(@draining), not @has_gap()
+  claim @draining == place and @homes() == (old self).homes() and identical(@records, old @records)
   claim @has_gap() == (old self).has_gap()
 
-  @draining = slot
+  @draining = place
 }
 
 // The list that each record is in, which may be `free_list` or `nowhere`.
@@ -268,13 +294,13 @@ pub spec fn Lists.homes(self) -> [Int] { @model.homes }
 
 pub spec fn Lists.free_count(self) -> Int { @homes().count_of(free_list) }
 
-// Whether a home is one of the slots' lists.
+// Whether a home is one of the places' lists.
 pub spec fn is_listed(home: Int) -> Bool { 0 <= home < list_count }
 
 pub spec fn Lists.is_in(self, index: Int, home: Int) -> Bool { @model.is_in(index, home) }
 
-pub spec fn Lists.is_empty(self, slot: Slot) -> Bool {
-  every home in @homes() { not is_listed(home) or home / lane_count != slot }
+pub spec fn Lists.is_empty(self, place: Place) -> Bool {
+  every home in @homes() { not is_listed(home) or home / lane_count != place }
 }
 
 pub spec fn Lists.has_gap(self) -> Bool { @gap.previous != no_record }
@@ -284,6 +310,19 @@ pub spec fn Lists.has_moved(self, before: Lists<T>, index: Int, home: Int) -> Bo
   0 < index < before.records.size
     and @homes() == before.homes().with_item_at(index, home)
     and @draining == before.draining
+}
+
+// Whether the first `lanes` of a slot's lists have gone to the round, and nothing else has changed.
+pub spec fn Lists.has_moved_lanes(self, before: Lists<T>, slot: Slot, lanes: Int) -> Bool {
+  identical(@records, before.records)
+    and @draining == before.draining
+    and not @has_gap()
+    and @free_count() == before.free_count()
+    and every index in 0..@records.size {
+      home = before.homes()[index]
+      lane = home - list_at(slot, 0)
+      @homes()[index] == if 0 <= lane < lanes { list_at(this_round, 0) + lane } else { home }
+    }
 }
 
 pub spec fn Lists.has_same_timers(self, before: Lists<T>) -> Bool {

@@ -3,8 +3,8 @@
 
 import ./slots { Digit, Tick, slots_per_wheel }
 
-// A record with an event is a waiting timer, and is in a list of a slot that its due tick falls in.
-// One with none is in the free list, which only uses its `next` link.
+// A record with an event is a waiting timer, and is in a list of the round or of a slot that its
+// due tick falls in. One with none is in the free list, which only uses its `next` link.
 pub data Record<T: Owned> { links: Links, stamp: Stamp, event: T? }
 
 // This record never holds a timer. Its links may be written, which saves testing for a list's end.

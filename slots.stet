@@ -54,11 +54,18 @@ pub fn start_of(level: Level, now: Tick, steps: Size) -> Tick {
   ((now >> shift) + steps) << shift
 }
 
-// Following one list through a large array waits for memory at every record. So a slot has several
+// A tick's timers leave their slot together, and fire as one round. Any that are added to the tick
+// meanwhile wait in the slot for the next round, so they can't hold these up.
+pub const this_round = slot_count
+
+// A slot, or the round that's firing.
+pub type Place = Int where 0 <= it <= this_round
+
+// Following one list through a large array waits for memory at every record. So a place has several
 // lists, its lanes, which are followed side by side.
 const lane_bits = 3
 pub const lane_count = 1 << lane_bits
-pub const list_count = slot_count * lane_count
+pub const list_count = (this_round + 1) * lane_count
 
 pub type Lane = Int where 0 <= it < lane_count
 pub type ListNumber = Int where 0 <= it < list_count
@@ -67,7 +74,7 @@ pub type ListNumber = Int where 0 <= it < list_count
 // even if, say, every fourth record is a hen's.
 pub fn lane_for(index: u32) -> Lane { Int((index *% 0x9e37_79b9) >> (32 - lane_bits)) }
 
-pub fn list_at(slot: Slot, lane: Lane) -> ListNumber { slot * lane_count + lane }
+pub fn list_at(place: Place, lane: Lane) -> ListNumber { place * lane_count + lane }
 
 // Returns how many slots the clock has to pass to get to one. In a coarse wheel it has emptied the
 // slot that it's in, so that one is a whole turn away.

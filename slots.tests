@@ -39,11 +39,11 @@ test "a timer cascades through finer wheels until it's at its own tick" (a: Tick
   expect first_visit(slot, now) == due
 }
 
-test "each list belongs to one slot" {
+test "each list belongs to one slot, or to the round" {
   var next = 0
-  for slot in 0..slot_count {
+  for place in 0..=this_round {
     for lane in 0..lane_count {
-      expect list_at(slot, lane) == next
+      expect list_at(place, lane) == next
       next += 1
     }
   }

@@ -14,17 +14,21 @@ spec fn Calendar.are_placed(self, now: Tick, pending: Int) -> Bool {
   }
 }
 
-// Whether a timer is in a slot that the clock next gets to in the turn that it's due in, and
-// whether the clock will look there.
+// Whether a timer is due now and in the round, or else in a slot that the clock next gets to in the
+// turn that it's due in, and whether the clock will look there.
 spec fn Calendar.is_placed(self, index: Int, now: Tick, pending: Int) -> Bool {
   require 0 <= index < @dues.size, is_listed(@lists.homes()[index])
 
   home = @lists.homes()[index]
-  slot = home / lane_count
+  place = home / lane_count
   @is_stamped(index, now)
     and is_home(home, u32(index), @dues[index])
-    and arrival(slot, now, pending) == rounded_down(@dues[index], slot / slots_per_wheel)
-    and @will_look(home, now)
+    and @will_look(home)
+    and if place == this_round {
+      @dues[index] == now
+    } else {
+      arrival(place, now, pending) == rounded_down(@dues[index], place / slots_per_wheel)
+    }
 }
 
 spec fn Calendar.is_stamped(self, index: Int, now: Tick) -> Bool {
@@ -33,20 +37,21 @@ spec fn Calendar.is_stamped(self, index: Int, now: Tick) -> Bool {
   @lists.records[index].stamp.stands_for(@dues[index], @distant_dues[index], now)
 }
 
-// Whether a list is the one for a record and its due tick, in one of the wheels.
+// Whether a list is the one for a record and its due tick, in the round or one of the wheels.
 spec fn is_home(home: Int, index: u32, due: Tick) -> Bool {
   opaque
 
   claim if result { is_listed(home) }
 
   is_listed(home)
-    and home == list_at(slot_at(due, home / lane_count / slots_per_wheel), lane_for(index))
+    and (home == list_at(this_round, lane_for(index))
+      or home == list_at(slot_at(due, home / lane_count / slots_per_wheel), lane_for(index)))
 }
 
-// Whether the clock is to stop at a list's slot, or is there and has a turn left for its lane.
-spec fn Calendar.will_look(self, list: ListNumber, now: Tick) -> Bool {
-  @stops.has(list / lane_count)
-    or (list / lane_count == slot_at(now, 0) and has_turn(@turns, list % lane_count))
+// Whether a list is in the round and has a turn left, or the clock is to stop at its slot.
+spec fn Calendar.will_look(self, list: ListNumber) -> Bool {
+  place = list / lane_count
+  if place == this_round { has_turn(@turns, list % lane_count) } else { @stops.has(place) }
 }
 
 spec fn has_turn(turns: u64, lane: Lane) -> Bool {
@@ -76,10 +81,10 @@ spec fn Calendar.is_quiet(self, now: Tick, until: Tick) -> Bool {
   }
 }
 
-// Whether `turns` has one for just those lanes of a slot that have a timer.
-spec fn Calendar.are_in_use(self, slot: Slot, turns: u64) -> Bool {
+// Whether `turns` has one for just those lanes of a place that have a timer.
+spec fn Calendar.are_in_use(self, place: Place, turns: u64) -> Bool {
   turns < 1 << lane_count and every lane in 0..lane_count {
-    has_turn(turns, lane) == @lists.homes().has(list_at(slot, lane))
+    has_turn(turns, lane) == @lists.homes().has(list_at(place, lane))
   }
 }
 
@@ -87,18 +92,16 @@ spec fn Calendar.count_in(self, slot: Slot) -> Int {
   @lists.homes().count(home => is_listed(home) and home / lane_count == slot)
 }
 
-// A waiting timer isn't overdue. If it's in the clock's own slot, it's due now, and looks it.
+// A waiting timer isn't overdue. If it's in the round, it's due now, and looks it.
 pub proof fn look_at_timer<T: Owned>(calendar: Calendar<T>, index: Int, now: Tick) {
   require calendar.is_ready(now), calendar.is_waiting(index)
 
   spec home = calendar.lists.homes()[index]
 
   claim is_listed(home) and calendar.is_placed(index, now, wheel_count)
-  claim if home / lane_count == slot_at(now, 0) {
+  claim if home / lane_count == this_round {
     calendar.dues[index] == now and calendar.lists.records[index].stamp.delay(now) == 0
   }
-
-  arrives_now(slot_at(now, 0), now, wheel_count)
 }
 
 // A change is harmless if it puts no timer in a list, and the clock will still look for the rest.
@@ -111,7 +114,7 @@ proof fn stays_sound<T: Owned>(before: Calendar<T>, after: Calendar<T>, now: Tic
         and after.dues[index] == before.dues[index]
         and after.distant_dues[index] == before.distant_dues[index]
         and after.lists.records[index].stamp == before.lists.records[index].stamp
-        and (after.will_look(home, now) or not before.will_look(home, now))
+        and (after.will_look(home) or not before.will_look(home))
     }
   }
 
@@ -191,7 +194,6 @@ proof fn waits_quietly<T: Owned>(calendar: Calendar<T>, now: Tick, until: Tick) 
   require calendar.is_ready(now), calendar.turns == 0, now <= until, calendar.is_quiet(now, until)
 
   claim calendar.is_sound(until, wheel_count) and calendar.are_due_after(until)
-  claim calendar.lists.is_empty(slot_at(now, 0)) and calendar.lists.is_empty(slot_at(until, 0))
 
   moves_on(calendar, now, wheel_count, until, wheel_count)
   prove every index in 0..calendar.dues.size {
@@ -202,9 +204,40 @@ proof fn waits_quietly<T: Owned>(calendar: Calendar<T>, now: Tick, until: Tick) 
       calendar.lists.homes()[index] / lane_count / slots_per_wheel,
     )
   }
+}
 
-  arrives_now(slot_at(now, 0), now, wheel_count)
-  arrives_now(slot_at(until, 0), until, wheel_count)
+// Once every turn has been taken, the round is empty.
+proof fn round_is_over<T: Owned>(calendar: Calendar<T>, now: Tick) {
+  require calendar.is_ready(now), calendar.turns == 0
+
+  claim calendar.lists.is_empty(this_round)
+
+  unfold calendar.are_placed(now, wheel_count)
+}
+
+// The timers in the clock's own slot are due now, so they can make up a round.
+proof fn round_is_sound<T: Owned>(before: Calendar<T>, after: Calendar<T>, now: Tick) {
+  spec slot = slot_at(now, 0)
+
+  require before.is_ready(now), before.lists.is_empty(this_round)
+  require after.lists.has_moved_lanes(before.lists, slot, lane_count)
+  require after.dues == before.dues, after.distant_dues == before.distant_dues
+  require after.are_in_use(this_round, after.turns)
+  require every other: Slot {
+    after.stops.has(other) == (other != slot and before.stops.has(other))
+  }
+
+  claim after.are_placed(now, wheel_count)
+
+  arrives_now(slot, now, wheel_count)
+  prove every index in 0..after.dues.size {
+    if is_listed(after.lists.homes()[index]) { after.is_placed(index, now, wheel_count) }
+  } by {
+    unfold before.are_placed(now, wheel_count)
+    is_due_within(before.dues[index], 0)
+  }
+
+  unfold after.are_placed(now, wheel_count)
 }
 
 // A wheel has nothing more to cascade once the clock's slot there has no stop.
