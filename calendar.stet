@@ -256,7 +256,6 @@ inline fn Calendar.start_round(edit self, now: Tick) {
   claim @are_in_use(this_round, @turns) and not @stops.has(slot_at(now, 0))
 
   slot = slot_at(now, 0)
-  proof round_is_over(self, now)
   @stops.remove(slot)
   @lists.move_to_round(slot)
   @turns = @lanes_in_use(this_round)
@@ -290,10 +289,7 @@ inline fn Calendar.arrive(edit self, tick: Tick, from: ProofOnly<Tick>) {
   claim @is_ready(tick) and @has_same_timers(old self)
   claim @turns == 0 and not @lists.has_gap()
 
-  proof {
-    round_is_over(self, from)
-    moves_on(self, from, wheel_count, tick, 1)
-  }
+  proof moves_on(self, from, wheel_count, tick, 1)
 
   for level in 1..wheel_count {
     // The finer wheels have cascaded, and the last place that drained is empty.

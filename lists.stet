@@ -275,6 +275,7 @@ inline fn Lists.move_list(edit self, from: ListNumber, to: ListNumber) {
     @homes()[index] == if home == from { to } else { home }
   }
 
+  // A list's links don't say which list it is, so only its head has to move.
   proof moving_is_sound(@model, from, to)
   @heads[to] = replace(edit @heads[from], no_record)
   @model = proof_only(@model.with_list_moved(from, to))

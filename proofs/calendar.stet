@@ -154,10 +154,7 @@ proof fn linking_is_sound<T: Owned>(
   prove list_at(slot, lane_for(index)) / lane_count == slot
   prove after.is_placed(index, now, pending)
 
-  prove after.are_placed(now, pending) by {
-    unfold before.are_placed(now, pending)
-    unfold after.are_placed(now, pending)
-  }
+  prove after.are_placed(now, pending) by { unfold before.are_placed(now, pending) }
 }
 
 // Once every turn has been taken, the clock can move as far as it likes without passing a stop.
@@ -185,8 +182,6 @@ proof fn moves_on<T: Owned>(
   } by {
     arrival_stays(slot, now, pending, later, later_pending)
   }
-
-  unfold calendar.are_placed(now, pending)
 }
 
 // If the clock has no stop up to `until`, no timer is due by then.
@@ -196,23 +191,6 @@ proof fn waits_quietly<T: Owned>(calendar: Calendar<T>, now: Tick, until: Tick) 
   claim calendar.is_sound(until, wheel_count) and calendar.are_due_after(until)
 
   moves_on(calendar, now, wheel_count, until, wheel_count)
-  prove every index in 0..calendar.dues.size {
-    if calendar.is_waiting(index) { calendar.dues[index] > until }
-  } by {
-    is_due_within(
-      calendar.dues[index],
-      calendar.lists.homes()[index] / lane_count / slots_per_wheel,
-    )
-  }
-}
-
-// Once every turn has been taken, the round is empty.
-proof fn round_is_over<T: Owned>(calendar: Calendar<T>, now: Tick) {
-  require calendar.is_ready(now), calendar.turns == 0
-
-  claim calendar.lists.is_empty(this_round)
-
-  unfold calendar.are_placed(now, wheel_count)
 }
 
 // The timers in the clock's own slot are due now, so they can make up a round.
@@ -236,8 +214,6 @@ proof fn round_is_sound<T: Owned>(before: Calendar<T>, after: Calendar<T>, now: 
     unfold before.are_placed(now, wheel_count)
     is_due_within(before.dues[index], 0)
   }
-
-  unfold after.are_placed(now, wheel_count)
 }
 
 // A wheel has nothing more to cascade once the clock's slot there has no stop.
