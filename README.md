@@ -64,13 +64,13 @@ These hold after any sequence of calls, with any capacity and for every tick. "W
 - **A timer fires exactly once, on its due tick, unless you cancel it first, and then it never fires.** That holds however you step the clock, and whatever a firing does through the wheel's calls: it may schedule, cancel, advance again or fail (`watch_a_timer` in proved.stet).
 - **An old handle cancels nothing.** Once a timer has stopped waiting, its handle never finds another, and no handle is given out twice.
 - **`is_full()` is true just when `size` is the capacity.** `size` starts at 0, and goes up or down by one as each timer starts or stops waiting.
-- **Scheduling refuses just when** the tick has passed, is too large for an Int, or the wheel is full, and it gives the first of those reasons that applies. A refusal changes nothing. Otherwise the new timer holds your event, and waits for the tick that you asked for.
+- **Scheduling refuses just when** the tick has passed, is too large for an Int, or the wheel is full, and it gives the first of those reasons that applies. A refusal leaves the wheel as it was. Otherwise the new timer holds your event, and waits for the tick that you asked for.
 - **`cancel`** returns that timer's event and stops it waiting. If it wasn't waiting, nothing changes.
 - **`fire_next`** returns the event of one waiting timer, with the clock on that timer's due tick. It returns none only if nothing is due by `until`. The clock never goes back, never moves beyond `until`, and never passes a waiting timer.
 - **Those calls disturb no other timer.** Each goes on waiting, with the same event and for the same tick.
 - **`advance_to`,** unless a firing fails, doesn't return until the clock has reached `until` and nothing is due by then. With a closure that does nothing, it goes no further.
 - **Scheduling, cancelling and `fire_next` always end, and never allocate.** Nor does a whole frame of the farm in test/million.stet allocate.
-- **Cancelling, `due_tick` and `fire_next` never panic.** Scheduling can only panic while it numbers a record that has held about a million timers.
+- **Cancelling, `due_tick` and `fire_next` never panic.** Scheduling can only panic while it numbers a handle in serials.stet. How seldom it does that is only tested.
 - **Scheduling and cancelling walk no list.** Each reads at most three links, and looks up the first timer of at most eight lists.
 
 They rest on a claim on `Wheel` itself, which every call has to keep: the linked lists are sound, and each timer waits where the clock will find it on its due tick.
@@ -82,7 +82,7 @@ They rest on a claim on `Wheel` itself, which every call has to keep: the linked
 
 ## What's only tested
 - **Constant time.** The proof counts links, and wouldn't notice some other loop, such as a search of the records. test/constant_time.stet fails if scheduling and cancelling are 20 times slower among a million timers on one tick than among a thousand, whether that tick is distant, cascaded or half fired.
-- **That handles last** for 9 × 10^17 timers (serials.tests). Running out of them is checked at run time, and panics.
+- **That scheduling doesn't panic** until the handles run out, which takes at least 9 × 10^17 timers (serials.tests and test/one_record.stet). Running out is checked at run time.
 - **That a tick fires in rounds.** The proofs let timers on one tick fire in any order, so they'd allow endless new ones to hold up an old one. tests/fairness.tests keeps adding to a tick, and fails if any timer is held up.
 - **That a failed firing leaves the clock on its tick,** and that `advance_to` passes the failure on.
 - **That a firing which schedules or cancels doesn't make an advance overshoot** `until`.
