@@ -39,7 +39,8 @@ demo/main.stet is a longer example. To try it, `stet build demo/main.stet -o tmp
 - **Within a tick,** timers fire in rounds, each of which takes all that are due as it starts. Within a round they don't fire in the order they were scheduled, but the same calls always give the same order.
 - **A timer for the current tick** fires in the advance that's under way, or else in the next, before the clock moves on. If that tick has begun firing, the timer waits for its next round, so it can't hold up the timers that are already there. But one that always schedules itself again with a delay of 0 never lets its advance end.
 - **A timer that's firing** has already left the wheel. Its record is free for a new timer, and its handle finds nothing.
-- **A handle** belongs to the wheel that it came from. In another wheel it may match some other timer.
+- **A handle** belongs to the wheel that it came from. In another wheel it may match some other timer, and a copy counts as another wheel. So if you replace a wheel or go back to a saved copy, do the same with its handles.
+- **A refused event is dropped.** If yours can't be copied, check `is_full()` and the tick first.
 
 ## How it works, and how fast
 There are seven wheels, one for each ten bits of a tick. A timer waits in the finest wheel that reaches as far as its delay, and cascades into a finer one when the clock gets to its slot. Most of the time goes to cache misses, so the design overlaps or avoids them:
@@ -57,7 +58,7 @@ Another 17 bytes a timer are allocated at the start for two rare cases: a delay 
 
 That machine takes about half as long when it's quiet. bench/unusual.stet times tiny, idle and sparse wheels.
 
-A slot cascades all at once, so an advance that reaches a crowded slot takes longer than the others. The slowest frame of the farm in test/million.stet takes about a millisecond.
+A slot cascades all at once, so an advance that reaches a crowded slot takes longer than the others. The slowest frame of the farm in test/million.stet takes about a millisecond, but a slot that holds a million timers takes about 20 ms.
 
 ## What's proved
 These hold after any sequence of calls, with any capacity and for every tick. "Waiting" means that `due_tick` finds the timer.
