@@ -18,13 +18,34 @@ pub type Capacity = Int where 0 <= it <= 0xffff_ffff
 
 // Names one timer. Once that has fired or been cancelled, the handle finds nothing, for good.
 // Nothing ties a handle to its wheel, so use it only with the one that it came from.
-pub type Handle {
-  // This has the record's index in its low 32 bits, and its generation above them. If it's
-  // negative, the record is worn out, and it's a serial number with its bits flipped.
-  code: Int where it < worn_out << 32,
-}
+pub type Handle { code: Code }
+
+// This has the record's index in its low 32 bits, and its generation above them. If it's negative,
+// the record is worn out, and it's a serial number with its bits flipped. Games save these, so
+// their meaning can't change.
+type Code = Int where it < worn_out << 32
 
 Handle is Equal
+
+// Every format writes a handle as its number.
+pub Handle is StandIn {
+  fn stand_in(self) -> Int { @to_int() }
+  fn from_stand_in(take number: Int) -> Handle? { Handle.from_int(number) }
+}
+
+// Returns a whole number that stands for the handle. It may be negative, and may need all 64 bits.
+pub fn Handle.to_int(self) -> Int {
+  claim Handle.from_int(result) == self
+
+  @code
+}
+
+// Returns the handle that a number stands for, or none if no handle could have that number.
+pub fn Handle.from_int(number: Int) -> Handle? {
+  claim never panics
+
+  Handle { code: try Code.of(number) }
+}
 
 fn Handle.of(index: u32, generation: Generation) -> Handle {
   Handle { code: (generation << 32) | Int(index) }
