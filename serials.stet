@@ -65,6 +65,9 @@ pub fn Serials.holder(self, serial: Serial) -> u32? {
   if @latest[index] == serial { index } else { none }
 }
 
+// Returns the last number that a record was given, or 0 if it's had none.
+pub fn Serials.latest_of(self, index: u32) -> Serial { @latest.get(index) else 0 }
+
 // Returns the record that has a number's block.
 fn Serials.owner(self, serial: Serial) -> u32? {
   block = serial >> @block_bits
@@ -80,5 +83,3 @@ pub spec fn Serials.has_issued(self, serial: Serial) -> Bool {
 
 // Whether a record has a number that finds it.
 pub spec fn Serials.is_numbered(self, index: u32) -> Bool { @holder(@latest_of(index)) == index }
-
-pub spec fn Serials.latest_of(self, index: u32) -> Serial { @latest.get(index) else 0 }

@@ -280,6 +280,53 @@ pub fn Wheel.fire_next(edit self, until: Int) -> T? {
   event
 }
 
+// A timer that's waiting. Its event is borrowed from the wheel.
+pub data Timer<T: Owned> { handle: Handle, due: Tick, event: read T }
+
+// The timers that a listing has yet to show, which are those from the record `start` on.
+pub type Listing<T: Owned> { wheel: read Wheel<T>, start: Size }
+
+// Lists each waiting timer once, in no particular order, as in `for timer in timers.waiting()`.
+pub fn Wheel.waiting(self) -> Listing<T> {
+  claim never allocates
+
+  Listing { wheel: self, start: 0 }
+}
+
+pub Listing<T: Owned> is Iterator {
+  fn next(edit self) -> Timer<T>? {
+    claim never allocates
+
+    for index in @start..@wheel.records().size {
+      if @wheel.timer_at(u32(index)) is some(timer) {
+        @start = index + 1
+        return timer
+      }
+    }
+
+    none
+  }
+}
+
+// Returns a record's timer, or none if the record is free.
+fn Wheel.timer_at(self, index: u32) -> Timer<T>? {
+  some(event) = @records()[index].event else return none
+  proof look_at_timer(@calendar, index, @now)  // Its stamp still stands for its due tick.
+  Timer { handle: @handle_of(index), due: @calendar.due_of(index, @now), event }
+}
+
+// Returns the handle of a waiting timer.
+fn Wheel.handle_of(self, index: u32) -> Handle {
+  require index < @records().size
+
+  generation = @records()[index].stamp.generation()
+  if generation < worn_out {
+    Handle.of(index, generation)
+  } else {
+    Handle { code: ~@serials.latest_of(index) }
+  }
+}
+
 // Whether a handle has been used, so that no later timer can have it.
 pub spec fn Wheel.has_issued(self, handle: Handle) -> Bool {
   if handle.code < 0 { return @serials.has_issued(~handle.code) }
@@ -330,17 +377,5 @@ pub spec fn Wheel.has_fired(self, before: Wheel<T>, handle: Handle, event: T) ->
 pub spec fn Wheel.has_nothing_due_by(self, tick: Int) -> Bool {
   every handle: Handle {
     if @due_tick(handle) is some(due) { due > tick }
-  }
-}
-
-// The handle of a waiting timer.
-spec fn Wheel.handle_of(self, index: u32) -> Handle {
-  require index < @records().size
-
-  generation = @records()[index].stamp.generation()
-  if generation < worn_out {
-    Handle.of(index, generation)
-  } else {
-    Handle { code: ~@serials.latest_of(index) }
   }
 }

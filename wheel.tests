@@ -212,6 +212,7 @@ test "an event may itself be none" {
   var wheel = Wheel<Int?>.new(1), fired = 0
   handle = wheel.schedule_at(1000, none)
   expect wheel.due_tick(handle) == 1000
+  expect wheel.waiting().map(timer => timer.event is none) == [true]
   wheel.advance_to(1000, (edit _, _) => { fired += 1 })
   expect fired == 1
 }
@@ -224,4 +225,13 @@ test "an event that can't be copied is moved in and out" {
   wheel.schedule_at(1000, Egg { weight: 60 })
   expect wheel.cancel(handle) is some(Egg { weight: 50 })
   expect wheel.fire_next(1000) is some(Egg { weight: 60 })
+}
+
+test "an event that can't be copied can be listed" {
+  var wheel = Wheel<Egg>.new(3)
+  cracked = wheel.schedule_at(10, Egg { weight: 50 })
+  whole = wheel.schedule_at(1 << 40, Egg { weight: 60 })
+  _ = wheel.cancel(cracked)
+  listed = wheel.waiting().map(timer => (timer.handle, timer.due, timer.event.weight))
+  expect listed == [(whole, 1 << 40, 60)]
 }

@@ -31,6 +31,7 @@ type Step =
   | cancel(Size)
   // This picks one of the timers that are due first, so it often finds their tick half fired.
   | cancel_soonest(Size)
+  | list
   | fire_next(Span)
   // The firings of an advance take turns at its reactions.
   | advance(Span, List<Reaction>)
@@ -56,6 +57,7 @@ fn Trial.step(edit self, edit timers: Wheel<Int>, step: Step) {
       soonest = @waiting.filter(timer => timer.due == due)
       @cancel(edit timers, soonest[pick % soonest.size].event)
     }
+    :list => @check_listing(timers)
     // The clock ends at the largest Int.
     :fire_next(span) => @fire_next(edit timers, @now.saturating_add(span.ticks()))
     :advance(span, reactions) => @advance(edit timers, @now.saturating_add(span.ticks()), reactions)
@@ -150,6 +152,13 @@ fn Trial.check_arrival(edit self, timers: Wheel<Int>, until: Int) {
 fn Trial.check_waiting(self, timers: Wheel<Int>) {
   expect timers.now == @now and timers.size == @waiting.size
   for timer in @waiting { expect timers.due_tick(@handles[timer.event]) == timer.due }
+  @check_listing(timers)
+}
+
+fn Trial.check_listing(self, timers: Wheel<Int>) {
+  var listed = timers.waiting().map(timer => (copy timer.event, Int(timer.due), timer.handle))
+  listed.sort_by_int(timer => timer.0)
+  expect listed == @waiting.map(timer => (timer.event, timer.due, @handles[timer.event]))
 }
 
 fn run_trial(capacity: Size, start: Int, steps: [Step], prepare: fn(edit Wheel<Int>)) {
@@ -205,12 +214,13 @@ pub fn run_interrupted(seed: u32, prepare: fn(edit Wheel<Int>)) {
 
 // `depth` is how many advances may be under way at once.
 fn random_step(edit rng: random.Rng, top_power: Int, depth: Int) -> Step {
-  match rng.below(if depth > 0 { 10 } else { 9 }) {
+  match rng.below(if depth > 0 { 11 } else { 10 }) {
     0 => random_change(edit rng, top_power)
     1 => :schedule(Span { power: 0, offset: -1 })  // This is for the current tick.
     2 => :join(rng.below(200))
     3..=5 => :cancel_soonest(rng.below(200))
     6..=8 => :fire_next(random_span(edit rng, top_power))
+    9 => :list
     else => {
       span = random_span(edit rng, top_power)
       :advance(span, List.filled_by(8, _ => random_reaction(edit rng, top_power, depth - 1)))
