@@ -76,6 +76,41 @@ fn Serials.owner(self, serial: Serial) -> u32? {
   if spare < @spares_taken { @spare_owners[spare] } else { none }
 }
 
+// What a save holds. It leaves out the spare blocks and the records that haven't been used.
+pub data SavedSerials { spare_owners: List<u32>, latest: List<Serial> }
+
+pub fn Serials.saved(self) -> SavedSerials {
+  SavedSerials {
+    spare_owners: copy @spare_owners[..@spares_taken],
+    latest: @latest.filter(serial => serial != 0),
+  }
+}
+
+// A save may say that it has used this many numbers, which leaves at least 2 × 10^16. With no
+// limit, an edited save could make the very next timer panic.
+const max_used = 900_000_000_000_000_000
+
+// Returns none if the save names a record or a block that isn't there, or has used too many
+// numbers.
+pub fn Serials.restore(last_index: u32, saved: SavedSerials) -> Serials? {
+  var serials = Serials.new(last_index)
+  for owner in saved.spare_owners {
+    if owner > last_index or serials.spares_taken == serials.spare_owners.size { return none }
+    serials.spare_owners[serials.spares_taken] = owner
+    serials.spares_taken += 1
+  }
+
+  // A block was used up for each spare that was taken, and each record is partway through another.
+  var used = serials.spares_taken << serials.block_bits
+  for serial in saved.latest {
+    index = try serials.owner(serial)
+    serials.latest[index] = serial
+    used = try used.checked_add(serial % (1 << serials.block_bits))
+  }
+
+  if used <= max_used { serials } else { none }
+}
+
 // Whether a number has been used, so that no record can be given it later.
 pub spec fn Serials.has_issued(self, serial: Serial) -> Bool {
   @owner(serial) is some(index) and serial <= @latest[index]
