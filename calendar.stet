@@ -2,16 +2,17 @@
 // the next. It knows a timer by its record's index, and leaves handles to wheel.stet.
 
 import ./chains { nowhere }
-import ./lists { Lists, free_list, is_listed, look_at_home }
+import ./lists { Lists, SavedRecord, free_list, is_listed, look_at_home }
 import ./record { Generation, Links, distant_delay, gives_its_tick, no_record }
 import ./slots {
   Lane, Level, ListNumber, Place, Slot, Tick, arrival, arrival_stays, arrives_in_time, arrives_now,
-  digit_of, earliest_start, is_due_within, lane_count, lane_for, level_for, list_at, rounded_down,
-  slot_at, slot_for, slots_per_wheel, starts_a_slot, this_round, wheel_count,
+  digit_of, earliest_start, is_due_within, lane_count, lane_for, level_for, list_at, list_count,
+  may_wait_in, rounded_down, slot_at, slot_for, slots_per_wheel, starts_a_slot, this_round,
+  wheel_count,
 }
 import ./stops { Stops }
 
-part proofs/calendar
+part calendar_saving, proofs/calendar
 
 pub type Calendar<T: Owned> {
   pub readonly lists: Lists<T>,

@@ -123,6 +123,19 @@ pub proof fn starts_sound(record_count: Int, list_count: Int) {
   claim chains.is_sound()
 }
 
+// Returns lists that are all empty, with every record in none of them.
+pub spec fn all_nowhere(record_count: Int, list_count: Int) -> Chains {
+  require record_count > 0, list_count > 0
+  claim result.is_sound()
+
+  Chains {
+    homes: List.filled(record_count, nowhere),
+    nodes: List.filled(record_count, Node { next: 0, previous: 0, rank: 0 }),
+    heads: List.filled(list_count, 0),
+    top_rank: 0,
+  }
+}
+
 // Returns the lists with a record that was in none at the front of one.
 pub spec fn Chains.with_first(self, list: Int, index: Int) -> Chains {
   opaque

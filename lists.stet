@@ -4,8 +4,8 @@
 // here say how each call moves it, so that no other module has to think about links.
 
 import ./chains {
-  Chains, adding_is_sound, all_in_last, has_a_head, look_at_head, look_at_record, moving_is_sound,
-  nowhere, removing_is_sound, starts_sound,
+  Chains, adding_is_sound, all_in_last, all_nowhere, has_a_head, look_at_head, look_at_record,
+  moving_is_sound, nowhere, removing_is_sound, starts_sound,
 }
 import ./record { Generation, Record, no_record }
 import ./slots { ListNumber, Place, Slot, Tick, lane_count, list_at, list_count, this_round }
@@ -87,6 +87,41 @@ pub fn Lists.new(last_index: u32) -> Lists<T> {
   }
 }
 
+// What a save holds of each record, whether or not it's free.
+pub data SavedRecord { index: u32, generation: Generation }
+
+pub fn Lists.saved_record(self, index: u32) -> SavedRecord {
+  SavedRecord { index, generation: @records[index].stamp.generation() }
+}
+
+// Makes empty lists, and free records that will be acquired in the order that they're given.
+// Returns none unless each index from 1 up is there once.
+pub fn Lists.with_free(saved: [SavedRecord]) -> Lists<T>? {
+  require saved.size < 1 << 32
+
+  var records = List.filled_by(saved.size + 1, _ => Record<T>.free(next: no_record))
+  var is_missing = List.filled(records.size, true), first_free = no_record
+  is_missing[no_record] = false
+  spec var model = all_nowhere(records.size, free_list + 1)
+  for at in reverse 0..saved.size {
+    SavedRecord { index, generation } = saved[at]
+    if is_missing.get(index) != true { return none }
+    is_missing[index] = false
+    records[index].links.set_next(replace(edit first_free, index))
+    records[index].stamp.set(0, false, generation)
+    spec model = model.with_first(free_list, index)
+  }
+
+  Lists {
+    records,
+    first_free,
+    heads: Box.of([no_record; list_count]),
+    gap: Gap {},
+    draining: proof_only(this_round),
+    model: proof_only(model),
+  }
+}
+
 // Returns the first record of a list, or `no_record` if it's empty.
 pub fn Lists.first(self, list: ListNumber) -> u32 {
   claim if result == no_record { not @homes().has(list) } else { @is_in(result, list) }
@@ -98,6 +133,11 @@ pub fn Lists.first(self, list: ListNumber) -> u32 {
   }
 
   @heads[list]
+}
+
+// Returns the record that follows one in its list, or `no_record` if it's the last.
+pub fn Lists.after(self, index: u32) -> u32 {
+  if index == @gap.previous { @gap.next } else { @records[index].links.next() }
 }
 
 pub fn Lists.is_full(self) -> Bool {

@@ -48,6 +48,14 @@ pub inline fn slot_for(due: Tick, delay: Tick) -> Slot {
   if delay < slots_per_wheel { fine } else { coarse }
 }
 
+// Whether a timer may wait in a slot, because the clock next gets there in the turn that it's due
+// in. That can be true in several wheels, since a timer stays where it is as its delay shrinks.
+pub fn may_wait_in(slot: Slot, due: Tick, now: Tick) -> Bool {
+  level = slot / slots_per_wheel
+  steps = (due >> (level * digit_bits)) - (now >> (level * digit_bits))
+  slot == slot_at(due, level) and 0 <= steps - min(level, 1) < slots_per_wheel
+}
+
 // Returns the first tick of the slot that's `steps` slots after the clock's, in one wheel.
 pub fn start_of(level: Level, now: Tick, steps: Size) -> Tick {
   shift = level * digit_bits

@@ -5,10 +5,14 @@
 
 pub module
 
-import ./calendar { Calendar, has_read_few_links, look_at_timer }
+import bytes { Anywhere, Bytes }
+import ./calendar { Calendar, SavedCalendar, SavedTimer, has_read_few_links, look_at_timer }
+import ./envelope
 import ./record { Generation, Record, worn_out }
-import ./serials { Serials }
+import ./serials { SavedSerials, Serials }
 import ./slots { short_delay }
+
+part wheel_saving
 
 // A reading of the wheel's clock. You decide how long a tick is.
 pub type Tick = slots.Tick

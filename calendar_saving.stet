@@ -1,0 +1,78 @@
+// What a save holds of a calendar, and how one is rebuilt from that.
+//
+// The order of firings depends on which list each timer is in and where, and new handles on the
+// order of the free records. So a save has those orders, but no links. Loading adds the timers one
+// by one, much as scheduling does, which leaves the lists sound whatever the save says.
+
+part of calendar
+
+pub data SavedCalendar {
+  // The timers' records come first, in the same order as `timers`, and then the free ones.
+  records: List<SavedRecord>,
+  // Each list is here from back to front, since loading puts each timer at the front.
+  timers: List<SavedTimer>,
+  turns: u16,
+}
+
+pub data SavedTimer { due: Tick, place: Place }
+
+pub fn Calendar.saved(self, now: Tick) -> SavedCalendar {
+  proved require @is_ready(now)
+
+  var records = List<SavedRecord>(), timers = List<SavedTimer>()
+  for list in 0..list_count {
+    var index = @lists.first(list)
+    while index != no_record {
+      records.push(@lists.saved_record(index))
+      timers.push(SavedTimer { due: @due_of(index, now), place: list / lane_count })
+      index = @lists.after(index)
+    }
+  }
+
+  records.reverse()
+  timers.reverse()
+
+  var free = @lists.first_free
+  while free != no_record {
+    records.push(@lists.saved_record(free))
+    free = @lists.after(free)
+  }
+
+  SavedCalendar { records, timers, turns: u16(@turns) }
+}
+
+// Makes a saved calendar without its timers, which the caller then puts back in order.
+pub fn Calendar.without_timers(saved: SavedCalendar, now: Tick) -> Calendar<T>? {
+  require saved.records.size < 1 << 32
+  claim if result is some(calendar) { calendar.is_ready(now) }
+
+  distant_dues: List<Tick> = List.filled(saved.records.size + 1, 0)
+  lists = try Lists<T>.with_free(saved.records)
+  turns = saved.turns
+  Calendar { lists, dues: proof_only(distant_dues), distant_dues, stops: Stops.new(), turns }
+}
+
+// Whether there's a record for a saved timer, and the clock would find it on its due tick.
+pub fn Calendar.can_put_back(self, timer: SavedTimer, now: Tick) -> Bool {
+  if @lists.is_full() { return false }
+  if timer.place != this_round { return may_wait_in(timer.place, timer.due, now) }
+
+  lanes_with_turns = @turns | (@turns >> lane_count)
+  timer.due == now and (lanes_with_turns >> lane_for(@lists.first_free)) & 1 != 0
+}
+
+// Puts a saved timer in the first free record, which keeps its generation, and returns that.
+pub fn Calendar.put_back(edit self, timer: SavedTimer, now: Tick, take event: T) -> u32 {
+  proved require @is_ready(now), @can_put_back(timer, now)
+  claim @is_ready(now)
+
+  SavedTimer { due, place } = timer
+  index = @lists.acquire(event)
+  is_distant = due - now >= distant_delay
+  if is_distant { @distant_dues[index] = due }
+  @lists.stamp(index, due, is_distant, @lists.records[index].stamp.generation())
+  @dues = proof_only(@dues.with_item_at(index, due))
+  @lists.push(list_at(place, lane_for(index)), index)
+  if place != this_round { @stops.add(place) }
+  index
+}

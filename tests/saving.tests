@@ -1,0 +1,136 @@
+// A wheel that's saved and loaded plays on as if it hadn't been.
+
+import bytes { Anywhere, Bytes }
+import wheel { Handle, Wheel }
+
+// Fires all that's due by `until`, and lists each event after the tick that it fired on.
+fn fire_all<T: Owned>(edit timers: Wheel<T>, until: Int) -> List<(Int, T)> {
+  var fired = List<(Int, T)>()
+  while timers.fire_next(until) is some(event) { fired.push((timers.now, event)) }
+  fired
+}
+
+fn reloaded<T: Owned + Bytes<Anywhere>>(timers: Wheel<T>) -> Wheel<T> {
+  Wheel<T>.load(timers.save())
+}
+
+const orchard_due = 1_099_511_627_776
+
+// Returns a save in which the hen has fired, and the wheat's, hen's and orchard's handles.
+fn small_farm() -> (List<u8>, List<Int>) {
+  var timers = Wheel<Text>.new(3, now: 100)
+  wheat = timers.schedule_at(600, "wheat")
+  hen = timers.schedule_at(160, "hen")
+  orchard = timers.schedule_at(orchard_due, "orchard")
+  expect fire_all(edit timers, 200) == [(160, "hen")]
+  (timers.save(), [wheat.to_int(), hen.to_int(), orchard.to_int()])
+}
+
+test "a loaded wheel has the same clock, capacity, timers and handles" {
+  (save, numbers) = small_farm()
+  [wheat, hen, orchard] = numbers.filter_map(Handle.from_int) else panic("a number was refused")
+  var timers = Wheel<Text>.load(save)
+  expect timers.now == 200 and timers.size == 2 and timers.capacity() == 3
+
+  listed = timers.waiting().map(timer => (timer.due, timer.handle, copy timer.event))
+  expect listed.sorted_by(timer => timer.0)
+    == [(600, wheat, "wheat"), (orchard_due, orchard, "orchard")]
+
+  timers.schedule_at(700, "barley")
+  expect timers.schedule_at(700, "oats") fails :full
+  expect timers.cancel(hen) is none and timers.cancel(wheat) == "wheat"
+  expect fire_all(edit timers, orchard_due) == [(700, "barley"), (orchard_due, "orchard")]
+}
+
+test "a save from within a firing goes on with the round, and then the next" {
+  var timers = Wheel<Text>.new(32), fired = List<(Int, Text)>(), save = List<u8>()
+  for n in 0..20 { timers.schedule_at(50, "hen {n}") }
+  var listed = List<Text>()
+  timers.advance_to(50, (edit farm, event) => {
+    fired.push((farm.now, event))
+    if fired.size == 5 {
+      farm.schedule_at(50, "fox")
+      listed = farm.waiting().map(timer => copy timer.event)
+      save = farm.save()
+    }
+  })
+
+  expect listed.size == 16 and listed.sorted() == fired[5..].map(firing => firing.1).sorted()
+  var loaded = Wheel<Text>.load(save)
+  expect loaded.now == 50
+  expect fire_all(edit loaded, 50) == fired[5..] and fired[20] == (50, "fox")
+}
+
+// The timers are in two wheels, and the last cancel's neighbors have yet to be joined.
+fn freshly_cancelled() -> Wheel<Int> {
+  var timers = Wheel<Int>.new(64), handles = List<Handle>()
+  for n in 0..40 {
+    if n == 20 { expect timers.fire_next(4000) is none }
+    handles.push(timers.schedule_at(5000, n))
+  }
+
+  timers.cancel(handles[2])
+  timers.cancel(handles[24])
+  timers
+}
+
+test "a save just after a cancel keeps the order of firings and the next handles" {
+  var original = freshly_cancelled(), never_saved = freshly_cancelled()
+  var loaded = reloaded(original)
+  for n in 40..42 {
+    handle = never_saved.schedule_at(5000, n)
+    expect original.schedule_at(5000, n) == handle and loaded.schedule_at(5000, n) == handle
+  }
+
+  fired = fire_all(edit never_saved, 5000)
+  expect fired.size == 40
+  expect fire_all(edit original, 5000) == fired and fire_all(edit loaded, 5000) == fired
+}
+
+type Weather = wheat | frost(Text, Handle)
+
+Weather is Bytes
+
+test "an event can hold text and another timer's handle" {
+  var timers = Wheel<Weather>.new(2), news = List<Text>()
+  wheat = timers.schedule_at(600, :wheat)
+  timers.schedule_at(300, :frost("north field", wheat))
+  var loaded = reloaded(timers)
+  loaded.advance_to(1000, (edit farm, event) => {
+    :frost(field, crop) = event else panic("the wheat ripened")
+    expect farm.cancel(crop) == :wheat
+    news.push("{farm.now}: {field}")
+  })
+
+  expect news == ["300: north field"]
+}
+
+test "a wheel with no room can be saved on the last tick" {
+  var timers = reloaded(Wheel<Int>.new(0, now: Int.max_value()))
+  expect timers.now == 9_223_372_036_854_775_807 and timers.waiting().count() == 0
+  expect timers.schedule_after(0, 1) fails :full
+  expect timers.schedule_after(1, 1) fails :beyond_last_tick
+  for handle in [0, 1, -1, Int.max_value(), Int.min_value()].filter_map(Handle.from_int) {
+    expect timers.due_tick(handle) is none and timers.cancel(handle) is none
+  }
+}
+
+test "a save that's cut short, lengthened or changed in any one byte is damaged" {
+  var save = small_farm().0
+  for at in 0..save.size {
+    expect Wheel<Text>.load(save[..at]) fails :damaged
+    for change in 1..=255 {
+      save[at] ^= u8(change)
+      expect Wheel<Text>.load(save) fails :damaged
+      save[at] ^= u8(change)
+    }
+  }
+
+  for byte in 0..=255 { expect Wheel<Text>.load(save + [u8(byte)]) fails :damaged }
+}
+
+test "a save is too large only if its capacity is above the limit" {
+  save = small_farm().0
+  expect Wheel<Text>.load(save, max_capacity: each(2, 0, -1)) fails :too_large
+  expect Wheel<Text>.load(save, max_capacity: 3).size == 2
+}

@@ -1,0 +1,55 @@
+// Turns a wheel into bytes and back. Inside its envelope, a save has a SavedWheel and then the
+// event of each timer, in Stet's binary format.
+
+part of wheel
+
+// Why a save wasn't loaded: it's `:damaged`, `:newer` or `:too_large`.
+pub type BadSave = envelope.BadSave
+
+data SavedWheel is Bytes { now: Tick, calendar: SavedCalendar, serials: SavedSerials }
+
+// Returns bytes that `load` makes into a wheel which plays on just as this one would. It only fails
+// if an event's type contains itself, and one is nested too deeply to be read back.
+pub fn Wheel.save<T: Owned + Bytes<Anywhere>>(self) -> List<u8> fails TooDeep {
+  saved = SavedWheel { now: @now, calendar: @calendar.saved(@now), serials: @serials.saved() }
+  var save = envelope.begin(u32(@capacity()))
+  bytes.encode_to(saved, edit save)
+  for record in saved.calendar.records {
+    if @records()[record.index].event is some(event) { bytes.encode_deep_to(event, edit save) }
+  }
+
+  envelope.seal(save)
+}
+
+// Makes a wheel from a save. It owns the handles that were given out before the save. One whose
+// capacity is above `max_capacity` is refused before anything is allocated.
+pub fn Wheel.load<T: Owned + Bytes<Anywhere>>(
+  save: [u8],
+  max_capacity: Int = Int.max_value(),
+) -> Wheel<T> fails BadSave {
+  (capacity, contents) = envelope.open(save, max_capacity)
+  Wheel<T>.from_contents(capacity, contents) else fail :damaged
+}
+
+// Returns none unless the contents describe a sound wheel, with nothing left over.
+fn Wheel.from_contents<T: Owned + Bytes<Anywhere>>(capacity: u32, contents: [u8]) -> Wheel<T>? {
+  var at = 0
+  saved = try bytes.try_decode_at<SavedWheel>(contents, edit at)
+  if saved.calendar.records.size != capacity { return none }
+
+  now = saved.now
+  serials = try Serials.restore(capacity, saved.serials)
+  var calendar = try Calendar<T>.without_timers(saved.calendar, now)
+  for timer in saved.calendar.timers {
+    event = try bytes.try_decode_at<T>(contents, edit at)
+    if not calendar.can_put_back(timer, now) { return none }
+    index = calendar.put_back(timer, now, event)
+
+    // With no number, a worn-out record's timer would have no handle.
+    is_worn_out = calendar.lists.records[index].stamp.generation() == worn_out
+    if is_worn_out and serials.holder(serials.latest_of(index)) != index { return none }
+  }
+
+  if at != contents.size { return none }
+  Wheel { now, size: saved.calendar.timers.size, calendar, serials }
+}
