@@ -13,7 +13,8 @@ type Trial {
   waiting: List<Timer> = [],
   // Every handle that was ever given out. A timer's event is its position here.
   handles: List<Handle> = [],
-  last_fired: Timer? = none,
+  fired: List<Timer> = [],
+  skips_reloads: Bool,
 }
 
 // A number of ticks near a power of two, since that's where wheels meet.
@@ -32,6 +33,8 @@ type Step =
   // This picks one of the timers that are due first, so it often finds their tick half fired.
   | cancel_soonest(Size)
   | list
+  // This saves the wheel, and goes on with one that's loaded from the save.
+  | reload
   | fire_next(Span)
   // The firings of an advance take turns at its reactions.
   | advance(Span, List<Reaction>)
@@ -58,6 +61,9 @@ fn Trial.step(edit self, edit timers: Wheel<Int>, step: Step) {
       @cancel(edit timers, soonest[pick % soonest.size].event)
     }
     :list => @check_listing(timers)
+    :reload => if not @skips_reloads {
+      timers = Wheel<Int>.load(timers.save(), @capacity) catch e { panic("{e}") }
+    }
     // The clock ends at the largest Int.
     :fire_next(span) => @fire_next(edit timers, @now.saturating_add(span.ticks()))
     :advance(span, reactions) => @advance(edit timers, @now.saturating_add(span.ticks()), reactions)
@@ -92,7 +98,7 @@ fn Trial.schedule_at(edit self, edit timers: Wheel<Int>, due: Int) {
 }
 
 fn Trial.add_timer(edit self, handle: Handle, due: Int) {
-  round = if @last_fired is some(last) and last.due == due { last.round + 1 } else { 0 }
+  round = if @fired.last() is some(last) and last.due == due { last.round + 1 } else { 0 }
   @waiting.push(Timer { event: @handles.size, due, round })
   @handles.push(handle)
 }
@@ -139,7 +145,7 @@ fn Trial.check_firing(edit self, timers: Wheel<Int>, until: Int, event: Int) {
   expect @waiting.all(other => (other.due, other.round) >= (timer.due, timer.round))
   expect timers.due_tick(@handles[event]) is none
   @now = timer.due
-  @last_fired = timer
+  @fired.push(timer)
 }
 
 // Checks that the clock has got to `until`, and has left no timer behind.
@@ -161,14 +167,23 @@ fn Trial.check_listing(self, timers: Wheel<Int>) {
   expect listed == @waiting.map(timer => (timer.event, timer.due, @handles[timer.event]))
 }
 
+// The list can't say which handles or which order are right after a reload, so those are compared
+// with a wheel that's never saved.
 fn run_trial(capacity: Size, start: Int, steps: [Step], prepare: fn(edit Wheel<Int>)) {
-  var timers = Wheel<Int>.new(capacity, start), trial = Trial { capacity, now: start }
+  reloaded = play(Trial { capacity, now: start, skips_reloads: false }, steps, prepare)
+  never_saved = play(Trial { capacity, now: start, skips_reloads: true }, steps, prepare)
+  expect reloaded.handles == never_saved.handles and reloaded.fired == never_saved.fired
+}
+
+fn play(take trial: Trial, steps: [Step], prepare: fn(edit Wheel<Int>)) -> Trial {
+  var timers = Wheel<Int>.new(trial.capacity, trial.now)
   prepare(edit timers)
   for step in steps { trial.step(edit timers, step) }
 
   // Whatever is left has to fire, and then every handle is stale.
   trial.advance(edit timers, Int.max_value(), [])
   for event in 0..trial.handles.size { trial.cancel(edit timers, event) }
+  trial
 }
 
 test "the wheel agrees with a plain list" (start: wheel.Tick, steps: List<Step>) {
@@ -184,6 +199,7 @@ pub fn run_crowded(seed: u32, prepare: fn(edit Wheel<Int>)) {
   var rng = random.new(seed)
   top_power = [3, 13, 26, 40][rng.below(4)]
   steps = List.filled_by(1500, _ => {
+    if rng.below(100) == 0 { return Step.reload }
     if rng.below(20) > 0 { return random_change(edit rng, top_power) }
     reactions = List.filled_by(10, _ => {
       Reaction { steps: List.filled_by(3, _ => random_change(edit rng, top_power)) }
@@ -220,7 +236,7 @@ fn random_step(edit rng: random.Rng, top_power: Int, depth: Int) -> Step {
     2 => :join(rng.below(200))
     3..=5 => :cancel_soonest(rng.below(200))
     6..=8 => :fire_next(random_span(edit rng, top_power))
-    9 => :list
+    9 => if rng.below(4) == 0 { :reload } else { :list }
     else => {
       span = random_span(edit rng, top_power)
       :advance(span, List.filled_by(8, _ => random_reaction(edit rng, top_power, depth - 1)))

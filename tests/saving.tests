@@ -134,3 +134,75 @@ test "a save is too large only if its capacity is above the limit" {
   expect Wheel<Text>.load(save, max_capacity: each(2, 0, -1)) fails :too_large
   expect Wheel<Text>.load(save, max_capacity: 3).size == 2
 }
+
+test "a timer can be saved at any stage of its cascade" {
+  due = each(0x0123_4567_89ab_cdef, 1 << 60, Int.max_value())
+  var timers = Wheel<Int>.new(1)
+  handle = timers.schedule_at(due, 7)
+  for power in reverse 0..63 {
+    expect timers.fire_next(due - (1 << power)) is none
+    timers = reloaded(timers)
+    expect timers.due_tick(handle) == due
+  }
+
+  expect fire_all(edit timers, due) == [(due, 7)]
+}
+
+test "a timer can be saved when it's a whole turn of any wheel away" {
+  (now, delay) =
+    (each(0, 1, (1 << 60) - 1), (1 << each(10, 20, 27, 30, 40, 50, 60)) + each(-1, 0, 1))
+  var timers = Wheel<Int>.new(1, now)
+  timers.schedule_after(delay, 7)
+  timers = reloaded(timers)
+  expect fire_all(edit timers, Int.max_value()) == [(now + delay, 7)]
+}
+
+fn expect_comes_back<T: Owned + Copy + Equal + Bytes<Anywhere>>(event: T) {
+  var timers = Wheel<T>.new(1)
+  handle = timers.schedule_at(5, event)
+  timers = reloaded(timers)
+  expect timers.cancel(handle) == some(event)
+}
+
+data Bell is Bytes {}
+data Harvest is Bytes { field: Text, weights: List<F64>, weather: List<Weather>, buyer: Text? }
+
+test "any plain data comes back from a save" {
+  expect_comes_back(Int.min_value())
+  expect_comes_back<Int?>(none)
+  expect_comes_back(Bell {})
+  expect_comes_back(Harvest { field: "blé", weights: [0.5, -2.0], weather: [:wheat], buyer: none })
+}
+
+type Chore = milk | all_of(List<Chore>)
+
+Chore is Bytes
+
+fn nested_chore(depth: Int) -> Chore {
+  var chore = Chore.milk
+  for _ in 0..depth { chore = :all_of([chore]) }
+  chore
+}
+
+test "an event may nest, but one that's too deep to load isn't saved" {
+  expect_comes_back(nested_chore(100))
+  var timers = Wheel<Chore>.new(1)
+  timers.schedule_at(5, nested_chore(300))
+  expect timers.save() fails TooDeep {}
+}
+
+data OldEgg is Bytes { grams: Int }
+data Egg { milligrams: Int }
+
+Egg is Bytes {
+  is_saved = true
+  version = 2
+  fn upgrade(take before: OldEgg) -> Egg { Egg { milligrams: before.grams * 1000 } }
+}
+
+test "a game can upgrade the events in its old saves" {
+  var timers = Wheel<OldEgg>.new(1)
+  timers.schedule_at(5, OldEgg { grams: 60 })
+  var upgraded = reloaded(Wheel<Egg>.load(timers.save()))
+  expect upgraded.fire_next(5) == Egg { milligrams: 60_000 }
+}
