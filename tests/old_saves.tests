@@ -1,0 +1,34 @@
+// Players keep their saves, so each of these files has to load and play like this for good. If the
+// format changes, add a file for the new version. Don't write an old one again.
+
+import wheel { Wheel }
+
+// This has a half-fired round, timers in five of the wheels, and records that are worn out.
+const version_1: [u8] = embed "version_1.save"
+
+test "a save of version 1 has its timers, and gives the same handles and firings" {
+  var timers = Wheel<Int>.load(version_1)
+  expect timers.now == 50 and timers.capacity() == 14
+
+  listed = timers.waiting().map(timer => (copy timer.event, timer.due, timer.handle.to_int()))
+  expect listed.sorted() == [
+    (0, 50, 4503591037435905),
+    (2, 50, -864691128455135234),
+    (3, 50, 4503591037435908),
+    (5, 700, -1729382256910270466),
+    (6, 1030, 4503591037435911),
+    (7, 1030, 4503586742468616),
+    (9, 1 << 27, 4503591037435914),
+    (10, 1 << 40, 4503586742468619),
+    (11, Int.max_value(), -3458764513820540930),
+    (12, 50, 4503591037435906),
+    (13, 1030, 4503591037435909),
+  ]
+
+  expect List.filled_by(3, n => timers.schedule_at(1030, 14 + n).to_int())
+    == [-2594073385365405699, 4503591037435917, 4503586742468622]
+
+  var fired = List<Int>()
+  timers.advance_to(Int.max_value(), (edit _, event) => fired.push(event))
+  expect fired == [3, 0, 2, 12, 5, 15, 6, 14, 16, 7, 13, 9, 10, 11]
+}
