@@ -8,7 +8,7 @@ import ./slots {
   Lane, Level, ListNumber, Place, Slot, Tick, arrival, arrival_stays, arrives_in_time, arrives_now,
   digit_of, earliest_start, is_due_within, lane_count, lane_for, level_for, list_at, list_count,
   may_wait_in, rounded_down, slot_at, slot_for, slots_per_wheel, starts_a_slot, this_round,
-  wheel_count,
+  waits_in_time, wheel_count,
 }
 import ./stops { Stops }
 

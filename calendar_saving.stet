@@ -23,6 +23,13 @@ pub fn Calendar.saved(self, now: Tick) -> SavedCalendar {
   for list in 0..list_count {
     var index = @lists.first(list)
     while index != no_record {
+      invariant index == no_record or @lists.is_in(index, list)
+
+      proof {
+        look_at_home(@lists, index)
+        look_at_timer(self, index, now)
+      }
+
       records.push(@lists.saved_record(index))
       timers.push(SavedTimer { due: @due_of(index, now), place: list / lane_count })
       index = @lists.after(index)
@@ -34,6 +41,8 @@ pub fn Calendar.saved(self, now: Tick) -> SavedCalendar {
 
   var free = @lists.first_free
   while free != no_record {
+    invariant free == no_record or @lists.is_in(free, free_list)
+
     records.push(@lists.saved_record(free))
     free = @lists.after(free)
   }
@@ -44,10 +53,17 @@ pub fn Calendar.saved(self, now: Tick) -> SavedCalendar {
 // Makes a saved calendar without its timers, which the caller then puts back in order.
 pub fn Calendar.without_timers(saved: SavedCalendar, now: Tick) -> Calendar<T>? {
   require saved.records.size < 1 << 32
-  claim if result is some(calendar) { calendar.is_ready(now) }
+  claim never panics
+  claim if result is some(calendar) {
+    calendar.is_ready(now)
+      and calendar.lists.records.size == saved.records.size + 1
+      and calendar.lists.free_count() == saved.records.size
+      and every index in 0..=saved.records.size { not calendar.is_waiting(index) }
+  }
 
   distant_dues: List<Tick> = List.filled(saved.records.size + 1, 0)
   lists = try Lists<T>.with_free(saved.records)
+  proof look_at_home(lists, no_record)
   turns = saved.turns
   Calendar { lists, dues: proof_only(distant_dues), distant_dues, stops: Stops.new(), turns }
 }
@@ -56,23 +72,44 @@ pub fn Calendar.without_timers(saved: SavedCalendar, now: Tick) -> Calendar<T>? 
 pub fn Calendar.can_put_back(self, timer: SavedTimer, now: Tick) -> Bool {
   if @lists.is_full() { return false }
   if timer.place != this_round { return may_wait_in(timer.place, timer.due, now) }
+  timer.due == now and is_turn_left(@turns, lane_for(@lists.first_free))
+}
 
-  lanes_with_turns = @turns | (@turns >> lane_count)
-  timer.due == now and (lanes_with_turns >> lane_for(@lists.first_free)) & 1 != 0
+fn is_turn_left(turns: u64, lane: Lane) -> Bool {
+  claim result == has_turn(turns, lane)
+
+  ((turns | (turns >> lane_count)) >> lane) & 1 != 0
 }
 
 // Puts a saved timer in the first free record, which keeps its generation, and returns that.
 pub fn Calendar.put_back(edit self, timer: SavedTimer, now: Tick, take event: T) -> u32 {
   proved require @is_ready(now), @can_put_back(timer, now)
-  claim @is_ready(now)
+  claim never panics
+  claim @is_ready(now) and result < @dues.size
+  claim @lists.has_same_events(old @lists, result)
+  claim @lists.free_count() == (old @lists).free_count() - 1
+  claim every index in 0..@dues.size {
+    @lists.records[index].stamp.generation() == old @lists.records[index].stamp.generation()
+  }
 
   SavedTimer { due, place } = timer
+  prove now <= due by {
+    if place != this_round {
+      waits_in_time(place, due, now)
+      is_due_within(due, place / slots_per_wheel)
+    }
+  }
+
   index = @lists.acquire(event)
   is_distant = due - now >= distant_delay
   if is_distant { @distant_dues[index] = due }
   @lists.stamp(index, due, is_distant, @lists.records[index].stamp.generation())
   @dues = proof_only(@dues.with_item_at(index, due))
+  proof stays_sound(old self, self, now, wheel_count)
+
+  spec unlinked = self
   @lists.push(list_at(place, lane_for(index)), index)
   if place != this_round { @stops.add(place) }
+  proof putting_back_is_sound(unlinked, self, index, place, now)
   index
 }

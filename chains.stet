@@ -129,9 +129,9 @@ pub spec fn all_nowhere(record_count: Int, list_count: Int) -> Chains {
   claim result.is_sound()
 
   Chains {
-    homes: List.filled(record_count, nowhere),
-    nodes: List.filled(record_count, Node { next: 0, previous: 0, rank: 0 }),
-    heads: List.filled(list_count, 0),
+    homes: List.filled_by(record_count, _ => nowhere),
+    nodes: List.filled_by(record_count, _ => Node { next: 0, previous: 0, rank: 0 }),
+    heads: List.filled_by(list_count, _ => 0),
     top_rank: 0,
   }
 }

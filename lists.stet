@@ -98,17 +98,38 @@ pub fn Lists.saved_record(self, index: u32) -> SavedRecord {
 // Returns none unless each index from 1 up is there once.
 pub fn Lists.with_free(saved: [SavedRecord]) -> Lists<T>? {
   require saved.size < 1 << 32
+  claim never panics
+  claim if result is some(lists) {
+    lists.records.size == saved.size + 1
+      and lists.draining == this_round
+      and every index in 1..lists.records.size { lists.homes()[index] == free_list }
+  }
 
   var records = List.filled_by(saved.size + 1, _ => Record<T>.free(next: no_record))
   var is_missing = List.filled(records.size, true), first_free = no_record
   is_missing[no_record] = false
   spec var model = all_nowhere(records.size, free_list + 1)
   for at in reverse 0..saved.size {
+    invariant records.size == saved.size + 1 and is_missing.size == records.size
+    invariant model.is_sound() and model.homes.size == records.size
+    invariant model.heads.size == free_list + 1 and model.heads[free_list] == first_free
+    invariant every list in 0..list_count { model.heads[list] == no_record }
+    invariant is_missing.count_of(true) == at and not is_missing[no_record]
+    invariant every record in records { record.event is none }
+    invariant every other in 1..records.size {
+      if is_missing[other] {
+        model.homes[other] == nowhere
+      } else {
+        model.homes[other] == free_list and records[other].links.next() == model.nodes[other].next
+      }
+    }
+
     SavedRecord { index, generation } = saved[at]
     if is_missing.get(index) != true { return none }
     is_missing[index] = false
     records[index].links.set_next(replace(edit first_free, index))
     records[index].stamp.set(0, false, generation)
+    proof adding_is_sound(model, free_list, index)
     spec model = model.with_first(free_list, index)
   }
 
@@ -137,6 +158,10 @@ pub fn Lists.first(self, list: ListNumber) -> u32 {
 
 // Returns the record that follows one in its list, or `no_record` if it's the last.
 pub fn Lists.after(self, index: u32) -> u32 {
+  proved require index < @records.size, @homes()[index] != nowhere
+  claim result == no_record or @is_in(result, @homes()[index])
+
+  proof look_at_record(@model, index)
   if index == @gap.previous { @gap.next } else { @records[index].links.next() }
 }
 

@@ -138,3 +138,40 @@ pub fn advance_quietly(edit timers: Wheel<Int>, until: Int) {
 
   timers.advance_to(until, (edit _, _) => {})
 }
+
+// A listing shows each waiting timer once, with its own due tick and event, and shows nothing else.
+pub fn list_all(timers: Wheel<Int>) -> List<(Handle, Int, Int)> {
+  claim every handle: Handle {
+    result.count(timer => timer.0 == handle) == Int(timers.due_tick(handle) is not none)
+  }
+
+  claim every timer in result {
+    timers.due_tick(timer.0) == timer.1 and timers.event_of(timer.0) == timer.2
+  }
+
+  var shown = List<(Handle, Int, Int)>()
+  for next in timers.waiting() {
+    invariant every handle: Handle {
+      shown.count(timer => timer.0 == handle) + Int(_rest.will_show(handle))
+        == Int(timers.due_tick(handle) is not none)
+    }
+
+    invariant every timer in shown {
+      timers.due_tick(timer.0) == timer.1 and timers.event_of(timer.0) == timer.2
+    }
+
+    shown.push((next.handle, next.due, next.event))
+  }
+
+  shown
+}
+
+// No bytes make loading panic or hang. What it returns is a Wheel like any other, so it meets that
+// type's claims, and all of the laws above hold for it. These two claims aren't on `load` itself,
+// since they can't be proved of an event whose type contains itself.
+pub fn load_any_bytes(save: [u8], max_capacity: Int) -> Wheel<Int> {
+  claim never panics
+  claim terminates
+
+  Wheel<Int>.load(save, max_capacity)
+}

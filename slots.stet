@@ -176,6 +176,18 @@ pub proof fn arrives_in_time(due: Tick, now: Tick, pending: Int) {
   }
 }
 
+// The test that loading makes of a timer's slot is just the rule that every wheel keeps.
+pub proof fn waits_in_time(slot: Slot, due: Tick, now: Tick) {
+  spec level = slot / slots_per_wheel
+
+  claim may_wait_in(slot, due, now)
+      == (slot == slot_at(due, level)
+        and arrival(slot, now, wheel_count) == rounded_down(due, level)) by {
+    arrives_in_order(slot, now)
+    cases level
+  }
+}
+
 proof fn level_reaches(delay: Tick) {
   spec level = level_for(delay)
 

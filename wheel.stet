@@ -293,6 +293,8 @@ pub type Listing<T: Owned> { wheel: read Wheel<T>, start: Size }
 // Lists each waiting timer once, in no particular order, as in `for timer in timers.waiting()`.
 pub fn Wheel.waiting(self) -> Listing<T> {
   claim never allocates
+  claim identical(result.wheel, self)
+  claim every handle: Handle { result.will_show(handle) == (@due_tick(handle) is not none) }
 
   Listing { wheel: self, start: 0 }
 }
@@ -300,8 +302,24 @@ pub fn Wheel.waiting(self) -> Listing<T> {
 pub Listing<T: Owned> is Iterator {
   fn next(edit self) -> Timer<T>? {
     claim never allocates
+    claim never panics
+    claim terminates
+    claim identical(@wheel, old @wheel)
+    claim if result is some(timer) {
+      (old self).will_show(timer.handle)
+        and @wheel.due_tick(timer.handle) == timer.due
+        and identical(@wheel.event_of(timer.handle), some(timer.event))
+        and every other: Handle {
+          @will_show(other) == (other != timer.handle and (old self).will_show(other))
+        }
+    } else {
+      every handle: Handle { not (old self).will_show(handle) }
+    }
 
     for index in @start..@wheel.records().size {
+      invariant identical(self, old self)
+      invariant every passed in @start..index { not @wheel.calendar.is_waiting(passed) }
+
       if @wheel.timer_at(u32(index)) is some(timer) {
         @start = index + 1
         return timer
@@ -312,8 +330,21 @@ pub Listing<T: Owned> is Iterator {
   }
 }
 
+pub spec fn Listing.will_show(self, handle: Handle) -> Bool {
+  @wheel.find(handle) is some(index) and index >= @start
+}
+
 // Returns a record's timer, or none if the record is free.
 fn Wheel.timer_at(self, index: u32) -> Timer<T>? {
+  require index < @records().size
+  claim never panics
+  claim (result is not none) == @calendar.is_waiting(index)
+  claim if result is some(timer) {
+    @due_tick(timer.handle) == timer.due
+      and identical(@event_of(timer.handle), some(timer.event))
+      and every handle: Handle { (@find(handle) == index) == (handle == timer.handle) }
+  }
+
   some(event) = @records()[index].event else return none
   proof look_at_timer(@calendar, index, @now)  // Its stamp still stands for its due tick.
   Timer { handle: @handle_of(index), due: @calendar.due_of(index, @now), event }

@@ -27,12 +27,16 @@ pub fn Wheel.load<T: Owned + Bytes<Anywhere>>(
   save: [u8],
   max_capacity: Int = Int.max_value(),
 ) -> Wheel<T> fails BadSave {
+  claim if succeeds { result.capacity() <= max_capacity }
+
   (capacity, contents) = envelope.open(save, max_capacity)
   Wheel<T>.from_contents(capacity, contents) else fail :damaged
 }
 
 // Returns none unless the contents describe a sound wheel, with nothing left over.
 fn Wheel.from_contents<T: Owned + Bytes<Anywhere>>(capacity: u32, contents: [u8]) -> Wheel<T>? {
+  claim if result is some(wheel) { wheel.capacity() == capacity }
+
   var at = 0
   saved = try bytes.try_decode_at<SavedWheel>(contents, edit at)
   if saved.calendar.records.size != capacity { return none }
@@ -40,7 +44,16 @@ fn Wheel.from_contents<T: Owned + Bytes<Anywhere>>(capacity: u32, contents: [u8]
   now = saved.now
   serials = try Serials.restore(capacity, saved.serials)
   var calendar = try Calendar<T>.without_timers(saved.calendar, now)
-  for timer in saved.calendar.timers {
+  for count, timer in saved.calendar.timers {
+    invariant calendar.is_ready(now) and calendar.lists.records.size == capacity + 1
+    invariant count + calendar.lists.free_count() == capacity
+    invariant every index: u32 {
+      if calendar.is_waiting(index)
+          and calendar.lists.records[index].stamp.generation() == worn_out {
+        serials.is_numbered(index)
+      }
+    }
+
     event = try bytes.try_decode_at<T>(contents, edit at)
     if not calendar.can_put_back(timer, now) { return none }
     index = calendar.put_back(timer, now, event)

@@ -157,6 +157,46 @@ proof fn linking_is_sound<T: Owned>(
   prove after.are_placed(now, pending) by { unfold before.are_placed(now, pending) }
 }
 
+proof fn putting_back_is_sound<T: Owned>(
+  before: Calendar<T>,
+  after: Calendar<T>,
+  index: u32,
+  place: Place,
+  now: Tick,
+) {
+  require before.is_sound(now, wheel_count), index < before.dues.size, before.is_stamped(index, now)
+  require after.lists.has_moved(before.lists, index, list_at(place, lane_for(index)))
+  require after.lists.has_same_stamps(before.lists)
+  require after.dues == before.dues,
+    after.distant_dues == before.distant_dues,
+    after.turns == before.turns
+  require every slot: Slot {
+    after.stops.has(slot) == (slot == place or before.stops.has(slot))
+  }
+
+  require after.stops.quiet_until
+    == if place == this_round or before.stops.has(place) { before.stops.quiet_until } else { 0 }
+
+  spec due = before.dues[index]
+
+  require if place == this_round {
+    due == now and has_turn(before.turns, lane_for(index))
+  } else {
+    may_wait_in(place, due, now)
+  }
+
+  claim after.is_sound(now, wheel_count)
+
+  if place != this_round {
+    waits_in_time(place, due, now)
+    is_due_within(due, place / slots_per_wheel)
+  }
+
+  prove list_at(place, lane_for(index)) / lane_count == place
+  prove after.is_placed(index, now, wheel_count)
+  prove after.are_placed(now, wheel_count) by { unfold before.are_placed(now, wheel_count) }
+}
+
 // Once every turn has been taken, the clock can move as far as it likes without passing a stop.
 proof fn moves_on<T: Owned>(
   calendar: Calendar<T>,
