@@ -25,11 +25,6 @@ pub fn Calendar.saved(self, now: Tick) -> SavedCalendar {
     while index != no_record {
       invariant index == no_record or @lists.is_in(index, list)
 
-      proof {
-        look_at_home(@lists, index)
-        look_at_timer(self, index, now)
-      }
-
       records.push(@lists.saved_record(index))
       timers.push(SavedTimer { due: @due_of(index, now), place: list / lane_count })
       index = @lists.after(index)
@@ -41,8 +36,6 @@ pub fn Calendar.saved(self, now: Tick) -> SavedCalendar {
 
   var free = @lists.first_free
   while free != no_record {
-    invariant free == no_record or @lists.is_in(free, free_list)
-
     records.push(@lists.saved_record(free))
     free = @lists.after(free)
   }

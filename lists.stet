@@ -161,7 +161,6 @@ pub fn Lists.after(self, index: u32) -> u32 {
   proved require index < @records.size, @homes()[index] != nowhere
   claim result == no_record or @is_in(result, @homes()[index])
 
-  proof look_at_record(@model, index)
   if index == @gap.previous { @gap.next } else { @records[index].links.next() }
 }
 

@@ -156,10 +156,6 @@ pub fn list_all(timers: Wheel<Int>) -> List<(Handle, Int, Int)> {
         == Int(timers.due_tick(handle) is not none)
     }
 
-    invariant every timer in shown {
-      timers.due_tick(timer.0) == timer.1 and timers.event_of(timer.0) == timer.2
-    }
-
     shown.push((next.handle, next.due, next.event))
   }
 

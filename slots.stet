@@ -181,11 +181,7 @@ pub proof fn waits_in_time(slot: Slot, due: Tick, now: Tick) {
   spec level = slot / slots_per_wheel
 
   claim may_wait_in(slot, due, now)
-      == (slot == slot_at(due, level)
-        and arrival(slot, now, wheel_count) == rounded_down(due, level)) by {
-    arrives_in_order(slot, now)
-    cases level
-  }
+    == (slot == slot_at(due, level) and arrival(slot, now, wheel_count) == rounded_down(due, level))
 }
 
 proof fn level_reaches(delay: Tick) {

@@ -317,9 +317,6 @@ pub Listing<T: Owned> is Iterator {
     }
 
     for index in @start..@wheel.records().size {
-      invariant identical(self, old self)
-      invariant every passed in @start..index { not @wheel.calendar.is_waiting(passed) }
-
       if @wheel.timer_at(u32(index)) is some(timer) {
         @start = index + 1
         return timer

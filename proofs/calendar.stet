@@ -187,13 +187,9 @@ proof fn putting_back_is_sound<T: Owned>(
 
   claim after.is_sound(now, wheel_count)
 
-  if place != this_round {
-    waits_in_time(place, due, now)
-    is_due_within(due, place / slots_per_wheel)
-  }
+  if place != this_round { waits_in_time(place, due, now) }
 
   prove list_at(place, lane_for(index)) / lane_count == place
-  prove after.is_placed(index, now, wheel_count)
   prove after.are_placed(now, wheel_count) by { unfold before.are_placed(now, wheel_count) }
 }
 
