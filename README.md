@@ -33,14 +33,62 @@ demo/main.stet is a longer example. To try it, `stet build demo/main.stet -o tmp
 | `due_tick(handle)` | Returns the timer's due tick, or none if it has already fired or been cancelled. |
 | `advance_to(until, fire)` | Moves the clock to `until`, and calls `fire` for each timer that's due. If `fire` fails, the clock stops at that tick and the other timers go on waiting. |
 | `fire_next(until)` | Does the same one timer at a time, for a loop of your own. It returns none once the clock has reached `until`. |
+| `waiting()` | Lists each waiting timer once, in no particular order, with its `handle`, `due` and `event`: `for timer in timers.waiting() { … }`. It borrows the events, and takes time in proportion to the capacity. |
+| `save()` | Returns the wheel as bytes. |
+| `Wheel<T>.load(save, max_capacity)` | Makes a wheel from those bytes, or fails with `:damaged`, `:newer` or `:too_large`. The limit is optional. |
+| `handle.to_int()`, `Handle.from_int(number)` | Turn a handle into a number and back. A number that isn't a waiting timer's gives none, or a handle that finds nothing. |
 | `now`, `size`, `capacity()`, `is_full()` | The clock, the number of waiting timers, and the room for them. |
 
 - **Ticks** go from 0 to the largest Int, and you decide how long one is. No deadline in that range is too distant, and the clock jumps over empty stretches.
 - **Within a tick,** timers fire in rounds, each of which takes all that are due as it starts. Within a round they don't fire in the order they were scheduled, but the same calls always give the same order.
 - **A timer for the current tick** fires in the advance that's under way, or else in the next, before the clock moves on. If that tick has begun firing, the timer waits for its next round, so it can't hold up the timers that are already there. But one that always schedules itself again with a delay of 0 never lets its advance end.
 - **A timer that's firing** has already left the wheel. Its record is free for a new timer, and its handle finds nothing.
-- **A handle** belongs to the wheel that it came from. In another wheel it may match some other timer, and a copy counts as another wheel. So if you replace a wheel or go back to a saved copy, do the same with its handles.
+- **A handle** belongs to the wheel that it came from. In another wheel it may match some other timer, and a copy counts as another wheel. A loaded wheel owns just the handles that were given out before its save, and those that it gives out itself. So if you replace a wheel or go back to a save, do the same with its handles.
 - **A refused event is dropped.** If yours can't be copied, check `is_full()` and the tick first.
+
+## Saving a game
+A loaded wheel plays on exactly as the original would have, with the same firings in the same order, and the same new handles.
+
+```stet
+import bytes { Bytes }
+import farm/wheel { Handle, Wheel }
+
+type Event = wheat_ripens | hen_is_hungry
+
+// The game's own data can hold handles, and the wheel's save.
+data SavedGame { wheat: Handle, timers: List<u8> }
+
+// With `is_saved`, a later version of your game can upgrade these types (`stet doc HOW.migrate`).
+Event is Bytes { is_saved = true }
+SavedGame is Bytes { is_saved = true }
+
+// Returns the bytes to store, as with `io.save`.
+fn play_and_quit() -> List<u8> {
+  var timers = Wheel<Event>.new(capacity: 1000)
+  wheat = timers.schedule_after(500, :wheat_ripens)
+  timers.schedule_after(60, :hen_is_hungry)
+  timers.advance_to(100, (edit farm, event) => Console.print("{farm.now}: {event}"))
+  bytes.encode(SavedGame { wheat, timers: timers.save() })
+}
+
+fn come_back(stored: [u8]) {
+  game = bytes.try_decode<SavedGame>(stored) else return Console.print("That isn't a saved farm.")
+  var timers = Wheel<Event>.load(game.timers, max_capacity: 1_000_000) catch reason {
+    return Console.print("Your farm can't be loaded: {reason}.")
+  }
+
+  if timers.due_tick(game.wheat) is some(due) { Console.print("The wheat is due at {due}.") }
+  timers.advance_to(1000, (edit farm, event) => Console.print("{farm.now}: {event}"))
+}
+
+fn main() { come_back(play_and_quit()) }
+```
+
+- **Events** of your own type need a line for `Bytes`, but only if you save them. They can hold numbers, text, handles, and records, variants and lists of those. If the type contains itself, `save()` fails with `TooDeep` for an event that's nested beyond the 256 levels that Stet can read back.
+- **You can save at any time,** even within a firing or after one has failed. The timer that's firing has left, so it isn't saved.
+- **A bad save** fails with a `BadSave`, which you can show. It's `:damaged` if it isn't a save, was cut short, lengthened or altered, or has events that can't be read as your type. It's `:newer` if it's in a later version of the format, and `:too_large` if its capacity is above your limit, which is checked before anything is allocated.
+- **The checksum doesn't stop cheating.** A player who repairs it can load any farm that keeps the wheel's rules, so don't trust what its events hold, such as an index.
+- **A handle** is written as its number in any of Stet's formats. That may be negative and may need all 64 bits, so don't pass it through a float, as JavaScript's JSON does.
 
 ## How it works, and how fast
 There are seven wheels, one for each ten bits of a tick. A timer waits in the finest wheel that reaches as far as its delay, and cascades into a finer one when the clock gets to its slot. Most of the time goes to cache misses, so the design overlaps or avoids them:
@@ -60,6 +108,8 @@ That machine takes about half as long when it's quiet. bench/unusual.stet times 
 
 A slot cascades all at once, so an advance that reaches a crowded slot takes longer than the others. The slowest frame of the farm in test/million.stet takes about a millisecond, but a slot that holds a million timers takes about 20 ms.
 
+A save has each record's generation, and the order of every list, but no links. Loading checks each timer and links it afresh. A million timers whose events are a kind and a u32 take 26 MB, and about a quarter of a second to save or to load. Free records take about 5 bytes each.
+
 ## What's proved
 These hold after any sequence of calls, with any capacity and for every tick. "Waiting" means that `due_tick` finds the timer.
 - **A timer fires exactly once, on its due tick, unless you cancel it first, and then it never fires.** That holds however you step the clock, and whatever a firing does through the wheel's calls: it may schedule, cancel, advance again or fail (`watch_a_timer` in proved.stet).
@@ -73,17 +123,27 @@ These hold after any sequence of calls, with any capacity and for every tick. "W
 - **Scheduling, cancelling and `fire_next` always end, and never allocate.** Nor does a whole frame of the farm in test/million.stet allocate.
 - **Cancelling, `due_tick` and `fire_next` never panic.** Scheduling can only panic while it numbers a handle in serials.stet. How seldom it does that is only tested.
 - **Scheduling and cancelling walk no list.** Each reads at most three links, and looks up the first timer of at most eight lists.
+- **Whatever bytes you load, they're refused, or you get a wheel for which all of this holds,** and whose capacity is within your limit.
+- **Loading always ends and never panics,** so long as memory lasts.
+- **A listing** shows each waiting timer once, with its own handle, due tick and event, and shows nothing else. It never allocates or panics.
+- **A handle that's turned into a number comes back the same,** and no number makes `from_int` panic.
 
-They rest on a claim on `Wheel` itself, which every call has to keep: the linked lists are sound, and each timer waits where the clock will find it on its due tick.
+Saving and listing only borrow the wheel, so the compiler doesn't let them change it.
+
+The proofs rest on a claim on `Wheel` itself, which every call has to keep: the linked lists are sound, and each timer waits where the clock will find it on its due tick.
 
 ### Where the proofs stop
 - They're for Int events, and most are made again for the event types in demo/, bench/ and test/. The code never looks inside an event. Text, optional events and those that can't be copied are only tested.
 - `advance_to` is proved for the closures that this package gives it, of which the one in proved.stet makes any calls in any order. It isn't proved to end, since a firing can keep adding timers. A closure that replaces the whole wheel isn't covered.
 - They say nothing about a handle that's used in another wheel.
+- They don't compare a loaded wheel with the one that was saved, or say that any save is accepted.
+- That loading ends and never panics is only proved for Int events. Others are read by Stet's `bytes`, which runs any `where`, stand-in or `upgrade` of yours (`stet doc BYTES.untrusted`).
 
 ## What's only tested
+- **That every save loads, and plays on as the original would,** so that each old handle finds its own timer or none. tests/model.tests reloads at random moments, even within firings, and compares every firing and handle with a wheel that's never saved. test/saved_farm.stet does that for a million timers, and checks the save's size and speed. tests/old_saves.tests keeps a save that later versions have to load.
+- **That a bad save is noticed, and gets the right reason.** tests/saving.tests tries every cut and every change to one byte of a save. tests/edited.tests repairs the checksums, and plays whatever loads.
 - **Constant time.** The proof counts links, and wouldn't notice some other loop, such as a search of the records. test/constant_time.stet fails if scheduling and cancelling are 20 times slower among a million timers on one tick than among a thousand, whether that tick is distant, cascaded or half fired.
-- **That scheduling doesn't panic** until the handles run out, which takes at least 9 × 10^17 timers (serials.tests and test/one_record.stet). Running out is checked at run time.
+- **That scheduling doesn't panic** until the handles run out, which takes at least 9 × 10^17 timers (serials.tests and test/one_record.stet). Running out is checked at run time. A save that says it has used more than that is refused, so an edited one can't bring the panic near.
 - **That a tick fires in rounds.** The proofs let timers on one tick fire in any order, so they'd allow endless new ones to hold up an old one. tests/fairness.tests keeps adding to a tick, and fails if any timer is held up.
 - **That a failed firing leaves the clock on its tick,** and that `advance_to` passes the failure on.
 - **That a firing which schedules or cancels doesn't make an advance overshoot** `until`.
