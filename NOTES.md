@@ -1,7 +1,7 @@
 # Notes
 
 ## Open questions
-1. **May a save be refused for having used nearly all its handles?** Today one that says it has given out more than 9 × 10^17 is refused as damaged, since an edited save could otherwise make the next timer panic. Real play takes 290 years to get there. The catch is that a save which is edited to just below that loads, and the wheel's later saves may not.
+1. **Should `load` have a limit when a game gives none?** Today it has none. A save of under 100 bytes can now give any capacity, so an edited one can ask for over 100 GB, and Stet ends a program that runs out of memory. A default limit would refuse some real saves, so README.md tells games to give their own.
 
 ## Rules that must always hold
 1. A timer that I haven't cancelled fires exactly once, on its due tick, however far away that is and however I step the clock.
@@ -17,6 +17,8 @@
 11. A save that's cut short, lengthened or has any one byte changed is refused.
 12. Today's saves load in every later version of the package.
 13. Listing shows each waiting timer once. Neither listing nor saving changes the wheel.
+14. A small farm makes a small save, however much room its wheel has. If I've never had more than N timers at once, and my events are a kind and a 32-bit number, it takes at most 200 + 50 × N bytes, even after a billion firings.
+15. A loaded wheel has all the room that the original had.
 
 ## Other rules
 - An advance to a tick that has passed does nothing, and isn't an error, since a firing may itself have advanced the clock further.
@@ -24,5 +26,7 @@
 - A wheel's capacity is at most 2^32 - 1, since its links have 32 bits.
 - A wheel never repeats a handle, so it panics if it runs out of them. That takes at least 9 × 10^17 timers, which is 290 years at one every 10 ns.
 - A loaded wheel goes on from its save's count of handles. Even if the save was edited, it has at least 2 × 10^16 left.
+- A save that says it has used more than 9 × 10^17 handles is refused as damaged, even if it came from a wheel that was edited to just below that and then played.
+- Saves are written in version 2 of the format, which the package's earlier versions refuse as newer.
 - A save with a wrong checksum is refused as damaged, whatever version or capacity it gives. Otherwise newer comes before too large, and that before any other damage.
 - An edited save with a repaired checksum loads if it describes a sound wheel, even one that no play could have led to.
