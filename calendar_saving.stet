@@ -7,7 +7,8 @@
 part of calendar
 
 pub data SavedCalendar {
-  // The timers' records come first, in the same order as `timers`, and then the free ones.
+  // The timers' records come first, in the same order as `timers`, and then the free ones. Those
+  // that have never been used are left out, so that a small farm makes a small save.
   records: List<SavedRecord>,
   // Each list is here from back to front, since loading puts each timer at the front.
   timers: List<SavedTimer>,
@@ -34,8 +35,9 @@ pub fn Calendar.saved(self, now: Tick) -> SavedCalendar {
   records.reverse()
   timers.reverse()
 
+  last_used = @lists.last_used()
   var free = @lists.first_free
-  while free != no_record {
+  while free != no_record and free <= last_used {
     records.push(@lists.saved_record(free))
     free = @lists.after(free)
   }
@@ -44,18 +46,18 @@ pub fn Calendar.saved(self, now: Tick) -> SavedCalendar {
 }
 
 // Makes a saved calendar without its timers, which the caller then puts back in order.
-pub fn Calendar.without_timers(saved: SavedCalendar, now: Tick) -> Calendar<T>? {
-  require saved.records.size < 1 << 32
+pub fn Calendar.without_timers(last_index: u32, saved: SavedCalendar, now: Tick) -> Calendar<T>? {
+  require saved.records.size <= last_index
   claim never panics
   claim if result is some(calendar) {
     calendar.is_ready(now)
-      and calendar.lists.records.size == saved.records.size + 1
-      and calendar.lists.free_count() == saved.records.size
-      and every index in 0..=saved.records.size { not calendar.is_waiting(index) }
+      and calendar.lists.records.size == last_index + 1
+      and calendar.lists.free_count() == last_index
+      and every index in 0..=last_index { not calendar.is_waiting(index) }
   }
 
-  distant_dues: List<Tick> = List.filled(saved.records.size + 1, 0)
-  lists = try Lists<T>.with_free(saved.records)
+  distant_dues: List<Tick> = List.filled(Int(last_index) + 1, 0)
+  lists = try Lists<T>.with_free(last_index, saved.records)
   proof look_at_home(lists, no_record)
   turns = saved.turns
   Calendar { lists, dues: proof_only(distant_dues), distant_dues, stops: Stops.new(), turns }

@@ -7,7 +7,7 @@
 import crc
 
 const signature = "WHEL"
-const version: u32 = 1
+const version: u32 = 2
 
 const version_at = 4
 const capacity_at = 8
@@ -40,10 +40,10 @@ pub fn seal(take save: List<u8>) -> List<u8> {
   save
 }
 
-// Returns a save's capacity and contents.
-pub fn open(save: [u8], max_capacity: Int) -> (u32, [u8]) fails BadSave {
+// Returns a save's version, capacity and contents.
+pub fn open(save: [u8], max_capacity: Int) -> (u32, u32, [u8]) fails BadSave {
   claim never allocates
-  claim if succeeds { result.0 <= max_capacity }
+  claim if succeeds { result.1 <= max_capacity }
 
   sealed = save.slice(0, save.size - checksum_size) else fail :damaged
   if not sealed.starts_with(signature) { fail :damaged }
@@ -55,5 +55,5 @@ pub fn open(save: [u8], max_capacity: Int) -> (u32, [u8]) fails BadSave {
 
   capacity = sealed.le32(capacity_at) else fail :damaged
   if capacity > max_capacity { fail :too_large }
-  (capacity, sealed[contents_at..])
+  (saved_version, capacity, sealed[contents_at..])
 }

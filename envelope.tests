@@ -1,6 +1,6 @@
 test "what's sealed can be opened, within the limit" (capacity: u32, contents: List<u8>) {
   save = seal(begin(capacity) + contents)
-  expect open(save, capacity) == (capacity, contents[..])
+  expect open(save, capacity) == (version, capacity, contents[..])
   expect open(save, Int(capacity) - 1) fails :too_large
 }
 
@@ -11,7 +11,7 @@ test "a changed byte is damage, even in the version or the capacity" {
 }
 
 test "a later version is newer, whatever follows it" {
-  later = u32(each(2, 256, 0xffff_ffff))
+  later = u32(each(3, 256, 0xffff_ffff))
   expect open(seal(concat(["WHEL", later.le_bytes(), each("", "anything")])), 0) fails :newer
 }
 

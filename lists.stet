@@ -87,30 +87,45 @@ pub fn Lists.new(last_index: u32) -> Lists<T> {
   }
 }
 
-// What a save holds of each record, whether or not it's free.
+// What a save holds of each record that has been used, whether or not it's free now.
 pub data SavedRecord { index: u32, generation: Generation }
 
 pub fn Lists.saved_record(self, index: u32) -> SavedRecord {
   SavedRecord { index, generation: @records[index].stamp.generation() }
 }
 
-// Makes empty lists, and free records that will be acquired in the order that they're given.
-// Returns none unless each index from 1 up is there once.
-pub fn Lists.with_free(saved: [SavedRecord]) -> Lists<T>? {
-  require saved.size < 1 << 32
+// Returns the index after which every record is still as `new` made it. Those end the free list,
+// and a freed record goes in front of them, so this is the most timers that have waited at once.
+pub fn Lists.last_used(self) -> u32 {
+  var next = no_record
+  for index in reverse 1..@records.size {
+    // In an edited save, a record of generation 0 may have a timer or be out of order.
+    Record { links, stamp, event } = @records[index]
+    if stamp.generation() != 0 or event is not none or links.next() != next { return u32(index) }
+    next = u32(index)
+  }
+
+  no_record
+}
+
+// Makes empty lists, and free records whose indexes go up to `last_index`. The saved ones will be
+// acquired in the order that they're given, and then the unused ones. Returns none unless the saved
+// ones have each index from 1 to their count.
+pub fn Lists.with_free(last_index: u32, saved: [SavedRecord]) -> Lists<T>? {
+  require saved.size <= last_index
   claim never panics
   claim if result is some(lists) {
-    lists.records.size == saved.size + 1
+    lists.records.size == last_index + 1
       and lists.draining == this_round
       and every index in 1..lists.records.size { lists.homes()[index] == free_list }
   }
 
-  var records = List.filled_by(saved.size + 1, _ => Record<T>.free(next: no_record))
+  var records = List.filled_by(Int(last_index) + 1, _ => Record<T>.free(next: no_record))
   var is_missing = List.filled(records.size, true), first_free = no_record
   is_missing[no_record] = false
   spec var model = all_nowhere(records.size, free_list + 1)
-  for at in reverse 0..saved.size {
-    invariant records.size == saved.size + 1 and is_missing.size == records.size
+  for at in reverse 0..Int(last_index) {
+    invariant records.size == last_index + 1 and is_missing.size == records.size
     invariant model.is_sound() and model.homes.size == records.size
     invariant model.heads.size == free_list + 1 and model.heads[free_list] == first_free
     invariant every list in 0..list_count { model.heads[list] == no_record }
@@ -124,7 +139,8 @@ pub fn Lists.with_free(saved: [SavedRecord]) -> Lists<T>? {
       }
     }
 
-    SavedRecord { index, generation } = saved[at]
+    saved_or_new = saved.get(at) else SavedRecord { index: u32(at + 1), generation: 0 }
+    SavedRecord { index, generation } = saved_or_new
     if is_missing.get(index) != true { return none }
     is_missing[index] = false
     records[index].links.set_next(replace(edit first_free, index))

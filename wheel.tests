@@ -1,4 +1,4 @@
-import ./calendar { age }
+import ./calendar { age, age_first }
 import ./lists
 import ./record { distant_delay }
 import ./slots { digit_bits, lane_count, slot_at, this_round, wheel_count }
@@ -240,9 +240,10 @@ test "an event that can't be copied can be listed" {
 
 // Returns a wheel with something for every part of a save: a round that's half fired and another
 // behind it, timers in fine and coarse wheels, and records that are free, worn out or both.
-fn varied_wheel() -> Wheel<Int> {
-  var wheel = Wheel<Int>.new(14)
-  age(edit wheel.calendar)
+// Any room beyond 14 has never been used.
+fn varied_wheel(capacity: Capacity = 14) -> Wheel<Int> {
+  var wheel = Wheel<Int>.new(capacity)
+  age_first(edit wheel.calendar, 14)
   dues = [50, 50, 50, 50, 50, 700, 1030, 1030, 5000, 1 << 27, 1 << 40, Int.max_value()]
   handles = List.filled_by(dues.size, n => wheel.schedule_at(dues[n], n))
   for _ in 0..2 { _ = wheel.fire_next(50) }
@@ -253,11 +254,11 @@ fn varied_wheel() -> Wheel<Int> {
 }
 
 test "a save with one edit is refused, or keeps the rules" {
-  edited.try_each_edit(varied_wheel().save())
+  edited.try_each_edit(varied_wheel(each(14, 20)).save())
 }
 
 test "a save with several edits is refused, or keeps the rules" (seed: u32) {
-  edited.try_random_edits(varied_wheel().save(), seed)
+  edited.try_random_edits(varied_wheel(each(14, 20)).save(), seed)
 }
 
 // Loads a save of the varied wheel that's been edited by someone who knows the format.
@@ -292,6 +293,39 @@ test "a forged save is damaged if it would break a rule" {
       else => calendar.timers.push(SavedTimer { due: 700 + 1024, place: 700 })
     }
   }) fails :damaged
+}
+
+test "a forged record that only looks unused is kept by the next save" {
+  // These are all of generation 0, but some may have timers, and two may have changed places.
+  var records = List.filled_by(4, at => lists.SavedRecord { index: u32(at + 1), generation: 0 })
+  records.swap(each(0..4), each(0..4))
+  timers = List.filled(each(0..=4), SavedTimer { due: 700, place: 700 })
+  var forged =
+    load_forged((edit saved) => { saved.calendar = SavedCalendar { records, timers, turns: 0 } })
+
+  var loaded = Wheel<Int>.load(forged.save())
+  for n in timers.size..14 {
+    expect loaded.schedule_at(700, n) == forged.schedule_at(700, n)
+  }
+
+  expect fire_all(edit loaded, 700) == fire_all(edit forged, 700)
+}
+
+test "a save can only leave out the last records" {
+  expect load_forged((edit saved) => saved.calendar.records.retain(record => record.index != 14))
+      .capacity()
+    == 14
+  gone = each(1..14)
+  expect load_forged((edit saved) => {
+    saved.calendar.records.retain(record => record.index != gone)
+  }) fails :damaged
+}
+
+test "a save of version 1 can't leave out any record" {
+  var save = varied_wheel(20).save()
+  save[4] = 1
+  save.truncate(save.size - 4)
+  expect Wheel<Int>.load(envelope.seal(save)) fails :damaged
 }
 
 test "a timer that's forged into any wheel is refused, or fires on its tick" {

@@ -29,21 +29,28 @@ pub fn Wheel.load<T: Owned + Bytes<Anywhere>>(
 ) -> Wheel<T> fails BadSave {
   claim if succeeds { result.capacity() <= max_capacity }
 
-  (capacity, contents) = envelope.open(save, max_capacity)
-  Wheel<T>.from_contents(capacity, contents) else fail :damaged
+  (version, capacity, contents) = envelope.open(save, max_capacity)
+  Wheel<T>.from_contents(version, capacity, contents) else fail :damaged
 }
 
 // Returns none unless the contents describe a sound wheel, with nothing left over.
-fn Wheel.from_contents<T: Owned + Bytes<Anywhere>>(capacity: u32, contents: [u8]) -> Wheel<T>? {
+fn Wheel.from_contents<T: Owned + Bytes<Anywhere>>(
+  version: u32,
+  capacity: u32,
+  contents: [u8],
+) -> Wheel<T>? {
   claim if result is some(wheel) { wheel.capacity() == capacity }
 
   var at = 0
   saved = try bytes.try_decode_at<SavedWheel>(contents, edit at)
-  if saved.calendar.records.size != capacity { return none }
+  if saved.calendar.records.size > capacity { return none }
+
+  // Version 1 only differs in having every record, even those that were never used.
+  if version == 1 and saved.calendar.records.size < capacity { return none }
 
   now = saved.now
   serials = try Serials.restore(capacity, saved.serials)
-  var calendar = try Calendar<T>.without_timers(saved.calendar, now)
+  var calendar = try Calendar<T>.without_timers(capacity, saved.calendar, now)
   for count, timer in saved.calendar.timers {
     invariant calendar.is_ready(now) and calendar.lists.records.size == capacity + 1
     invariant count + calendar.lists.free_count() == capacity

@@ -35,10 +35,14 @@ pub fn try_random_edits(save: [u8], seed: u32) {
   }
 }
 
+// A save of any size can ask for more memory than there is, so a game gives a limit. This one lets
+// through any change to the capacity's lowest byte, and a small one to the next.
+const max_capacity = 2000
+
 // Gives some bytes their checksum, and returns whether they load.
 fn try_edit(unsealed: [u8]) -> ignorable Bool {
   save = concat([unsealed, crc.crc32(0, unsealed).le_bytes()])
-  check_rules(Wheel<Int>.load(save) catch _ { return false })
+  check_rules(Wheel<Int>.load(save, max_capacity) catch _ { return false })
   true
 }
 
