@@ -4,6 +4,7 @@ import ./record { distant_delay }
 import ./slots { digit_bits, lane_count, slot_at, this_round, wheel_count }
 import ./tests/edited
 import ./tests/model
+import ./tests/small_saves
 
 // Fires all that's due by `until`, and lists each event after the tick that it fired on.
 fn fire_all<T: Owned>(edit wheel: Wheel<T>, until: Int) -> List<(Int, T)> {
@@ -133,6 +134,11 @@ test "an old handle can't cancel the timers that reuse its record, even as that 
 test "a wheel whose records wear out agrees with a plain list" (seed: u32) {
   model.run_crowded(seed, (edit wheel) => age(edit wheel.calendar))
   model.run_interrupted(seed, (edit wheel) => age(edit wheel.calendar))
+}
+
+test "a save stays small once its records have worn out" (seed: u32) {
+  peak = each(0, 1, 300)
+  small_saves.check_sizes(seed, peak, (edit wheel) => age_first(edit wheel.calendar, peak))
 }
 
 test "a handle from a larger wheel finds nothing beyond this one's records" {
@@ -311,14 +317,13 @@ test "a forged record that only looks unused is kept by the next save" {
   expect fire_all(edit loaded, 700) == fire_all(edit forged, 700)
 }
 
+fn load_without_record(index: Int) -> Wheel<Int> {
+  load_forged((edit saved) => saved.calendar.records.retain(record => record.index != index))
+}
+
 test "a save can only leave out the last records" {
-  expect load_forged((edit saved) => saved.calendar.records.retain(record => record.index != 14))
-      .capacity()
-    == 14
-  gone = each(1..14)
-  expect load_forged((edit saved) => {
-    saved.calendar.records.retain(record => record.index != gone)
-  }) fails :damaged
+  expect load_without_record(14).capacity() == 14
+  expect load_without_record(each(1..14)) fails :damaged
 }
 
 test "a save of version 1 can't leave out any record" {

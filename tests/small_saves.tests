@@ -1,11 +1,12 @@
 // A small farm makes a small save, however much room its wheel has.
 
 import bytes { Bytes }
+import random
 import wheel { Wheel }
 
-type Kind = crop | hen | tree
+pub type Kind = crop | hen | tree
 
-data Event is Bytes { kind: Kind, number: u32 }
+pub data Event is Bytes { kind: Kind, number: u32 }
 
 fn crop(number: Int) -> Event { Event { kind: :crop, number: u32(number) } }
 
@@ -37,4 +38,33 @@ test "a small save has its whole capacity, and the limit is on that" {
   expect loaded.save().size <= 5200
   for n in 0..999_900 { loaded.schedule_at(2000, crop(n)) }
   expect loaded.schedule_at(2000, crop(0)) fails :full
+}
+
+test "a farm that grows and shrinks saves in 50 bytes for each timer at its peak" (seed: u32) {
+  check_sizes(seed, each(0, 1, 300), (edit _) => {})
+}
+
+// Plays a farm that never has more than `peak` timers. Its ticks and events take as many bytes as
+// they can, and it sometimes goes on from its save.
+pub fn check_sizes(seed: u32, peak: Size, prepare: fn(edit Wheel<Event>)) {
+  var rng = random.new(seed)
+  capacity = peak + rng.below(5000)
+  var timers = Wheel<Event>.new(capacity, now: 1 << 62)
+  prepare(edit timers)
+  for _ in 0..30 {
+    match rng.below(3) {
+      0 => for _ in timers.size..peak {
+        timers.schedule_after(rng.below(1 << rng.below(57)), crop(0xffff_ffff))
+      }
+      1 => for _ in 0..rng.between(0, timers.size) { _ = timers.fire_next(Int.max_value()) }
+      else => for handle in timers.waiting().map(timer => timer.handle) {
+        if rng.below(2) == 0 { timers.cancel(handle) }
+      }
+    }
+
+    save = timers.save()
+    expect save.size <= 200 + 50 * peak
+    if rng.below(3) == 0 { timers = Wheel<Event>.load(save, capacity) }
+    expect timers.capacity() == capacity
+  }
 }
