@@ -29,6 +29,8 @@ BadSave is Shown {
 
 // Returns the start of a save. The caller appends the contents, and then seals it.
 pub fn begin(capacity: u32) -> List<u8> {
+  claim has_capacity(result, capacity)
+
   var save = copy signature.bytes
   save.put_le32(version)
   save.put_le32(capacity)
@@ -43,7 +45,7 @@ pub fn seal(take save: List<u8>) -> List<u8> {
 // Returns a save's version, capacity and contents.
 pub fn open(save: [u8], max_capacity: Int) -> (u32, u32, [u8]) fails BadSave {
   claim never allocates
-  claim if succeeds { result.1 <= max_capacity }
+  claim if succeeds { result.1 <= max_capacity and has_capacity(save, result.1) }
 
   sealed = save.slice(0, save.size - checksum_size) else fail :damaged
   if not sealed.starts_with(signature) { fail :damaged }
@@ -56,4 +58,9 @@ pub fn open(save: [u8], max_capacity: Int) -> (u32, u32, [u8]) fails BadSave {
   capacity = sealed.le32(capacity_at) else fail :damaged
   if capacity > max_capacity { fail :too_large }
   (saved_version, capacity, sealed[contents_at..])
+}
+
+// Whether a save, or the start of one, gives this capacity.
+pub spec fn has_capacity(save: [u8], capacity: Int) -> Bool {
+  save.le32(capacity_at) is some(saved) and saved == capacity
 }

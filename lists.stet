@@ -97,8 +97,14 @@ pub fn Lists.saved_record(self, index: u32) -> SavedRecord {
 // Returns the index after which every record is still as `new` made it. Those end the free list,
 // and a freed record goes in front of them, so this is the most timers that have waited at once.
 pub fn Lists.last_used(self) -> u32 {
+  claim result < @records.size and (result == no_record or not @is_unused(result))
+  claim every index in result + 1..@records.size { @is_unused(index) }
+
   var next = no_record
   for index in reverse 1..@records.size {
+    invariant next == if index < @records.size { index } else { no_record }
+    invariant every later in index..@records.size { @is_unused(later) }
+
     // In an edited save, a record of generation 0 may have a timer or be out of order.
     Record { links, stamp, event } = @records[index]
     if stamp.generation() != 0 or event is not none or links.next() != next { return u32(index) }
@@ -374,6 +380,13 @@ pub inline fn Lists.start_draining(edit self, place: ProofOnly<Place>) {
 pub spec fn Lists.homes(self) -> [Int] { @model.homes }
 
 pub spec fn Lists.free_count(self) -> Int { @homes().count_of(free_list) }
+
+// Whether a record is free, has never held a timer, and is followed by the next in the array.
+pub spec fn Lists.is_unused(self, index: Int) -> Bool {
+  @is_in(index, free_list)
+    and @records[index].stamp.generation() == 0
+    and @model.nodes[index].next == if index + 1 < @records.size { index + 1 } else { no_record }
+}
 
 // Whether a home is one of the places' lists.
 pub spec fn is_listed(home: Int) -> Bool { 0 <= home < list_count }

@@ -171,3 +171,10 @@ pub fn load_any_bytes(save: [u8], max_capacity: Int) -> Wheel<Int> {
 
   Wheel<Int>.load(save, max_capacity)
 }
+
+// A loaded wheel has all the room that the original had, however little of it was in use.
+pub fn save_and_load(timers: Wheel<Int>, max_capacity: Int) -> Wheel<Int> {
+  claim if succeeds { result.capacity() == timers.capacity() <= max_capacity }
+
+  Wheel<Int>.load(timers.save(), max_capacity)
+}

@@ -11,10 +11,14 @@ data SavedWheel is Bytes { now: Tick, calendar: SavedCalendar, serials: SavedSer
 // Returns bytes that `load` makes into a wheel which plays on just as this one would. It only fails
 // if an event's type contains itself, and one is nested too deeply to be read back.
 pub fn Wheel.save<T: Owned + Bytes<Anywhere>>(self) -> List<u8> fails TooDeep {
+  claim if succeeds { envelope.has_capacity(result, @capacity()) }
+
   saved = SavedWheel { now: @now, calendar: @calendar.saved(@now), serials: @serials.saved() }
   var save = envelope.begin(u32(@capacity()))
   bytes.encode_to(saved, edit save)
   for record in saved.calendar.records {
+    invariant envelope.has_capacity(save, @capacity())
+
     if @records()[record.index].event is some(event) { bytes.encode_deep_to(event, edit save) }
   }
 
@@ -28,6 +32,7 @@ pub fn Wheel.load<T: Owned + Bytes<Anywhere>>(
   max_capacity: Int = Int.max_value(),
 ) -> Wheel<T> fails BadSave {
   claim if succeeds { result.capacity() <= max_capacity }
+  claim if succeeds { envelope.has_capacity(save, result.capacity()) }
 
   (version, capacity, contents) = envelope.open(save, max_capacity)
   Wheel<T>.from_contents(version, capacity, contents) else fail :damaged
