@@ -84,9 +84,11 @@ fn come_back(stored: [u8]) {
 fn main() { come_back(play_and_quit()) }
 ```
 
+- **A save's size follows the farm,** and not the capacity. If a wheel has never had more than N timers at once, and its events are a kind and a 32-bit number, it saves in at most 200 + 50 × N bytes. Larger events add their own size. An empty farm takes about 50 bytes, 100 timers about 3 KB, and a million about 26 MB.
 - **Events** of your own type need a line for `Bytes`, but only if you save them. They can hold numbers, text, handles, and records, variants and lists of those. If the type contains itself, `save()` fails with `TooDeep` for an event that's nested beyond the 256 levels that Stet can read back.
 - **You can save at any time,** even within a firing or after one has failed. The timer that's firing has left, so it isn't saved.
 - **A bad save** fails with a `BadSave`, which you can show. It's `:damaged` if it isn't a save, was cut short, lengthened or altered, or has events that can't be read as your type. It's `:newer` if it's in a later version of the format, and `:too_large` if its capacity is above your limit, which is checked before anything is allocated.
+- **Give `max_capacity` for any save that a player could have edited.** A loaded wheel has its whole capacity, so a save of 50 bytes can ask for more memory than you have, which ends the program.
 - **The checksum doesn't stop cheating.** A player who repairs it can load any farm that keeps the wheel's rules, so don't trust what its events hold, such as an index.
 - **A handle** is written as its number in any of Stet's formats. That may be negative and may need all 64 bits, so don't pass it through a float, as JavaScript's JSON does.
 
@@ -108,7 +110,9 @@ That machine takes about half as long when it's quiet. bench/unusual.stet times 
 
 A slot cascades all at once, so an advance that reaches a crowded slot takes longer than the others. The slowest frame of the farm in test/million.stet takes about a millisecond, but a slot that holds a million timers takes about 20 ms.
 
-A save has each record's generation, and the order of every list, but no links. Loading checks each timer and links it afresh. A million timers whose events are a kind and a u32 take 26 MB, and about a quarter of a second to save or to load. Free records take about 5 bytes each.
+A save has each used record's generation, and the order of every list, but no links. Loading checks each timer and links it afresh. A million timers whose events are a kind and a u32 take about a quarter of a second to save or to load. Both also take time in proportion to the capacity: about 5 ms to save and 17 ms to load, for each million.
+
+Records that have never held a timer are left out of a save. One that's free again takes 2 to 17 bytes, which keep its old handles from finding a new timer, so the size follows the farm at its largest. Age adds little else: at most 4 bytes whenever a record uses up a block of handles. A block lasts for 4 × 10^12 timers at a capacity of a million, and for over a billion at any capacity.
 
 ## What's proved
 These hold after any sequence of calls, with any capacity and for every tick. "Waiting" means that `due_tick` finds the timer.
@@ -124,6 +128,7 @@ These hold after any sequence of calls, with any capacity and for every tick. "W
 - **Cancelling, `due_tick` and `fire_next` never panic.** Scheduling can only panic while it numbers a handle in serials.stet. How seldom it does that is only tested.
 - **Scheduling and cancelling walk no list.** Each reads at most three links, and looks up the first timer of at most eight lists.
 - **Whatever bytes you load, they're refused, or you get a wheel for which all of this holds,** and whose capacity is within your limit.
+- **If a wheel's save loads, it has that wheel's capacity.**
 - **Loading always ends and never panics,** so long as memory lasts.
 - **A listing** shows each waiting timer once, with its own handle, due tick and event, and shows nothing else. It never allocates or panics.
 - **A handle that's turned into a number comes back the same,** and no number makes `from_int` panic.
@@ -136,11 +141,12 @@ The proofs rest on a claim on `Wheel` itself, which every call has to keep: the 
 - They're for Int events, and most are made again for the event types in demo/, bench/ and test/. The code never looks inside an event. Text, optional events and those that can't be copied are only tested.
 - `advance_to` is proved for the closures that this package gives it, of which the one in proved.stet makes any calls in any order. It isn't proved to end, since a firing can keep adding timers. A closure that replaces the whole wheel isn't covered.
 - They say nothing about a handle that's used in another wheel.
-- They don't compare a loaded wheel with the one that was saved, or say that any save is accepted.
+- Apart from its capacity, they don't compare a loaded wheel with the one that was saved, or say that any save is accepted.
 - That loading ends and never panics is only proved for Int events. Others are read by Stet's `bytes`, which runs any `where`, stand-in or `upgrade` of yours (`stet doc BYTES.untrusted`).
 
 ## What's only tested
-- **That every save loads, and plays on as the original would,** so that each old handle finds its own timer or none. tests/model.tests reloads at random moments, even within firings, and compares every firing and handle with a wheel that's never saved. test/saved_farm.stet does that for a million timers, and checks the save's size and speed. tests/old_saves.tests keeps a save that later versions have to load.
+- **That every save loads, and plays on as the original would,** so that each old handle finds its own timer or none. tests/model.tests reloads at random moments, even within firings, and compares every firing and handle with a wheel that's never saved. test/saved_farm.stet does that for a million timers, and checks the save's size and speed. tests/old_saves.tests keeps saves that later versions have to load.
+- **A save's size.** tests/small_saves.tests checks it as farms grow and shrink, with the widest ticks and numbers, and wheel.tests does the same with worn-out records. test/small_farm.stet checks it at a capacity of twenty million, and after ten million firings, or a billion if you ask.
 - **That a bad save is noticed, and gets the right reason.** tests/saving.tests tries every cut and every change to one byte of a save. tests/edited.tests repairs the checksums, and plays whatever loads.
 - **Constant time.** The proof counts links, and wouldn't notice some other loop, such as a search of the records. test/constant_time.stet fails if scheduling and cancelling are 20 times slower among a million timers on one tick than among a thousand, whether that tick is distant, cascaded or half fired.
 - **That scheduling doesn't panic** until the handles run out, which takes at least 9 × 10^17 timers (serials.tests and test/one_record.stet). Running out is checked at run time. A save that says it has used more than that is refused, so an edited one can't bring the panic near.
