@@ -115,7 +115,7 @@ A save has each used record's generation, and the order of every list, but no li
 Records that have never held a timer are left out of a save. One that's free again takes 2 to 17 bytes, which keep its old handles from finding a new timer, so the size follows the farm at its largest. Age adds little else: at most 4 bytes whenever a record uses up a block of handles. A block lasts for 4 × 10^12 timers at a capacity of a million, and for over a billion at any capacity.
 
 ## What's proved
-These hold after any sequence of calls, with any capacity and for every tick. "Waiting" means that `due_tick` finds the timer.
+These hold for a wheel from the moment that it's made or loaded, after any sequence of calls, with any capacity and for every tick. That its timers and handles carry over a save and a load is only tested. "Waiting" means that `due_tick` finds the timer.
 - **A timer fires exactly once, on its due tick, unless you cancel it first, and then it never fires.** That holds however you step the clock, and whatever a firing does through the wheel's calls: it may schedule, cancel, advance again or fail (`watch_a_timer` in proved.stet).
 - **An old handle cancels nothing.** Once a timer has stopped waiting, its handle never finds another, and no handle is given out twice.
 - **`is_full()` is true just when `size` is the capacity.** `size` starts at 0, and goes up or down by one as each timer starts or stops waiting.
@@ -125,9 +125,9 @@ These hold after any sequence of calls, with any capacity and for every tick. "W
 - **Those calls disturb no other timer.** Each goes on waiting, with the same event and for the same tick.
 - **`advance_to`,** unless a firing fails, doesn't return until the clock has reached `until` and nothing is due by then. With a closure that does nothing, it goes no further.
 - **Scheduling, cancelling and `fire_next` always end, and never allocate.** Nor does a whole frame of the farm in test/million.stet allocate.
-- **Cancelling, `due_tick` and `fire_next` never panic.** Scheduling can only panic while it numbers a handle in serials.stet. How seldom it does that is only tested.
+- **Cancelling, `due_tick` and `fire_next` never panic.** Scheduling can only panic while it numbers a handle. That it doesn't until the handles run out is only tested.
 - **Scheduling and cancelling walk no list.** Each reads at most three links, and looks up the first timer of at most eight lists.
-- **Whatever bytes you load, they're refused, or you get a wheel for which all of this holds,** and whose capacity is within your limit.
+- **Whatever bytes you load, they're refused, or you get a wheel that keeps these rules from then on,** and whose capacity is within your limit.
 - **If a wheel's save loads, it has that wheel's capacity.**
 - **Loading always ends and never panics,** so long as memory lasts.
 - **A listing** shows each waiting timer once, with its own handle, due tick and event, and shows nothing else. It never allocates or panics.
@@ -139,13 +139,13 @@ The proofs rest on a claim on `Wheel` itself, which every call has to keep: the 
 
 ### Where the proofs stop
 - They're for Int events, and most are made again for the event types in demo/, bench/ and test/. The code never looks inside an event. Text, optional events and those that can't be copied are only tested.
-- `advance_to` is proved for the closures that this package gives it, of which the one in proved.stet makes any calls in any order. It isn't proved to end, since a firing can keep adding timers. A closure that replaces the whole wheel isn't covered.
+- `advance_to` is proved for this package's closures, and not for yours. But the one in proved.stet stands for any firing, since it schedules, cancels, advances and fails in any order. An advance isn't proved to end, since a firing can keep adding timers. A closure that replaces the whole wheel isn't covered.
 - They say nothing about a handle that's used in another wheel.
-- Apart from its capacity, they don't compare a loaded wheel with the one that was saved, or say that any save is accepted.
+- They don't say that saving ends without a panic, or that any save loads.
 - That loading ends and never panics is only proved for Int events. Others are read by Stet's `bytes`, which runs any `where`, stand-in or `upgrade` of yours (`stet doc BYTES.untrusted`).
 
 ## What's only tested
-- **That every save loads, and plays on as the original would,** so that each old handle finds its own timer or none. tests/model.tests reloads at random moments, even within firings, and compares every firing and handle with a wheel that's never saved. test/saved_farm.stet does that for a million timers, and checks the save's size and speed. tests/old_saves.tests keeps saves that later versions have to load.
+- **That every save loads, and plays on as the original would,** so that no timer is lost, and each handle from before the save finds its own timer or none. tests/model.tests reloads at random moments, even within firings, and compares every firing and handle with a wheel that's never saved. test/saved_farm.stet does that for a million timers, and checks the save's size and speed. tests/old_saves.tests keeps saves that later versions have to load.
 - **A save's size.** tests/small_saves.tests checks it as farms grow and shrink, with the widest ticks and numbers, and wheel.tests does the same with worn-out records. test/small_farm.stet checks it at a capacity of twenty million, and after ten million firings, or a billion if you ask.
 - **That a bad save is noticed, and gets the right reason.** tests/saving.tests tries every cut and every change to one byte of a save. tests/edited.tests repairs the checksums, and plays whatever loads.
 - **Constant time.** The proof counts links, and wouldn't notice some other loop, such as a search of the records. test/constant_time.stet fails if scheduling and cancelling are 20 times slower among a million timers on one tick than among a thousand, whether that tick is distant, cascaded or half fired.
