@@ -19,3 +19,17 @@ README.md or NOTES.md names each of these, so they aren't bugs, but they could h
 5. **A refused event isn't handed back,** so one that can't be copied is lost if the wheel is full.
 
 The ticket's 40 MB for a million timers has one far exception. With every record worn out, which takes 10^12 timers, and the clock at 9 × 10^18, the save is 40.9 MB. I forged that state and didn't play to it. It's still within 200 + 50 × N.
+
+## 2027-01-06, at 24b1841
+**I found no bug.** I looked where the review above didn't, again from separate games.
+
+- **Earlier versions.** One game imported today's package, the one that wrote version 1 (cb5ae26), and the one from before saving (5276272). In five million random steps on 1,000 sets of wheels, some with worn-out records, all three fired and cancelled alike, and the two that save gave the same handles. At 50,381 reloads, the version 1 save loaded and saved again as exactly today's bytes, today's was never larger, and the older package refused it as newer.
+- **JavaScript and Wasm.** The first 30 of those games gave the same checksum of firings, handles and saves in native, JavaScript and Wasm builds.
+- **More kinds of event.** Empty records and tuples, lists of empty records, optional handles and sets of them, u64, i128, floats, decimals, durations, boxes and a 160 KB array all came back. So did events that contain themselves and are up to 16 KB wide, at each depth until `save` refused them, natively and in Wasm. Forged counts inside an event were refused as damaged. Saving `Int??`, or an event that holds a `Refusal`, doesn't compile.
+- **Upgrading a shipped game.** After `stet accept`, a game moved from the older package to today's and read its old save. It then changed the unit of a field inside an event. Stet refused to build it until both the event and that record had `is_saved`, and then saves of both versions gave the right value.
+- **Other uses.** A firing that replaced its wheel with an earlier save played on from that save, in a released build. Two tasks each saved and loaded a wheel, and handles were read from CSV. Three million firings and cancels of text events on a loaded wheel added nothing to a sampled log of allocations. `stet prove deps` passed in the importing game.
+
+### For the owner to decide
+1. **A farm that was once large never saves small again.** I filled a wheel with a million timers and fired them all. Empty, it saves as 4,934,239 bytes, and the same after a reload. README.md says so and the ticket's bound allows it, but it's the size that the ticket complains of.
+
+The ticket on saving (TICKET.md at eb0c086) has already settled gaps 2, 4 and 5 of the review above, in favor of today's behavior.
