@@ -33,3 +33,46 @@ The ticket's 40 MB for a million timers has one far exception. With every record
 1. **A farm that was once large never saves small again.** I filled a wheel with a million timers and fired them all. Empty, it saves as 4,934,239 bytes, and the same after a reload. README.md says so and the ticket's bound allows it, but it's the size that the ticket complains of.
 
 The ticket on saving (TICKET.md at eb0c086) has already settled gaps 2, 4 and 5 of the review above, in favor of today's behavior.
+
+## 2027-01-07, at 85d1702
+**I found one bug, which is rare but loses the whole farm.** I looked where the two reviews above didn't, from a separate game.
+
+### The bug
+**A save that succeeds can't be loaded, if an event holds a `json.Tree` over 100 levels deep.**
+
+```stet
+import bytes { Bytes }
+import json
+import farm/wheel { Wheel }
+
+type Event = wheat | script(json.Tree)
+Event is Bytes { is_saved = true }
+
+fn main() {
+  var tree = json.Tree.list([])
+  for _ in 0..100 { tree = json.Tree.list([tree]) }
+  var timers = Wheel<Event>.new(10)
+  timers.schedule_at(5, :wheat)
+  timers.schedule_at(9, :script(tree))
+  Console.print("{Wheel<Event>.load(timers.save(), 10).size}")
+}
+```
+
+- **The right answer** is to print 2, or for `save()` to fail with `TooDeep`, so that the game keeps its last good save. README.md says that `save()` fails for an event that's nested too deeply to be read back, and NOTES.md's rule 8 says that a saved farm plays on.
+- **What it did:** `stet check` gave no warning, `save()` returned bytes, and `load` refused them as `:damaged`, so the wheat is lost too. A tree of 100 levels came back, and those of 101, 102, 200, 300 and 1,000 didn't. A game has to build such a tree or add levels to one, since reading JSON as a `Tree` stops at 100.
+
+### What else I tried
+- **Other nested events.** Those that contain themselves through a map, a tuple, a `Frozen` or a record with `is_saved` came back or were refused by `save`, at each depth below 400. A `json.RawJson` came back at all of those depths.
+- **Using up a block of handles by real play.** In a wheel of capacity 215 million, I put 17 billion timers through one record, which then took a spare block. After a save and a load, the 37 old handles that I'd kept found nothing, and the next handle was the original's. I then filled that wheel, and the new timers all fired on time.
+- **Rounds.** 450,000 random steps, with cancels and reloads, agreed with an exact model of which timers each round takes, natively and in JavaScript and Wasm. Handles that need all 64 bits came back from JSON in all three.
+- **Tasks and hosts.** Eight tasks shared a wheel, firings waited and were cut short by deadlines, and a wheel was loaded in `tasks.isolated`, with no timer lost. Each event's `cleanup` ran just once, whether it was fired, cancelled, refused or dropped with its wheel. A wheel made at build time played like any other. Four Python threads with 64 KB stacks each played and reloaded a wheel, and agreed with a dictionary.
+- **Time and memory.** Finding a timer by listing and then cancelling it was as fast among a million as among a thousand. A thousand good loads and a thousand that failed at the last event leaked nothing. A million scattered timers took 0.8 s to cascade and fire when forced into one lane, and 0.2 s in eight. Forged events with a million levels, or with maps of 200,000 evenly spaced keys, were refused or loaded at once.
+
+### For the owner to decide
+README.md only proves that loading never panics for Int events, and so long as memory lasts, but NOTES.md's rule 10 has no such exceptions. The first two items are in that gap.
+
+1. **A wide event that contains itself can make `load` panic.** With `data Plan is Bytes { grid: [Int; 65536], then: List<Plan> }`, an event nested 70 deep saves, and loading that unedited save runs out of stack. One nested 60 deep loads. In Wasm tests it only took a 32 KB record, nested 126 deep through a `Box`. `stet check` does warn of such types (deep-input).
+2. **`max_capacity` doesn't limit the memory that events take.** I gave an event a list of records that each have an optional 4 KB array. An edited save of 500 KB, with one timer and a capacity of 2, then took 1.9 GB to load with a limit of 1,000. README.md's advice on edited saves only mentions the capacity.
+3. **Events that share a `Frozen` value each save a copy of it.** 100,000 timers that shared one 5 KB text saved as 502 MB. README.md does say that larger events add their own size.
+
+I also noticed that an `export fn` can't fail with `wheel.BadSave`, since that type comes from a private module. A game that's called from Python has to catch it first.
