@@ -1,7 +1,7 @@
 // Saves and loads wheels that are too large or too old for a plain test.
 //
 // It fails if a loaded wheel plays differently from the original, or if the save of a million
-// timers takes 40 MB, or a second to write or to read.
+// timers has other bytes than it used to, or takes 40 MB, or a second to write or to read.
 
 import bytes { Bytes }
 import random
@@ -64,6 +64,8 @@ fn save_a_million() {
   to_save = best_time(() => check(farm.timers.save() == save, "each save is the same"))
   to_load = best_time(() => check(Wheel<Event>.load(save).is_full(), "each load is full"))
   Console.print("{save.size.with_commas()} bytes, saved in {to_save} and loaded in {to_load}")
+  checksum = save.le32(save.size - 4)
+  check(save.size == 25_589_062 and checksum == 6_667_875, "the save has the bytes of version 2")
   check(save.size < 40_000_000, "the save is under 40 MB")
   check(to_save < 1s and to_load < 1s, "saving and loading each take under a second")
   check(loaded.timers.waiting().count() == thing_count, "every timer is listed")

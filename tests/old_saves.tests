@@ -68,3 +68,7 @@ test "a save with unused room gives the same handles and firings in either versi
 test "a small farm's save of version 1 is small once it's saved again" {
   expect Wheel<Int>.load(version_1_roomy).save().size <= 200 + 50 * 14 < version_1_roomy.size
 }
+
+test "a farm saves as the same bytes that version 2 first wrote" {
+  expect Wheel<Int>.load(each(version_1_roomy, version_2)).save() == version_2
+}
