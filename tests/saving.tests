@@ -4,7 +4,7 @@ import bytes { Anywhere, Bytes }
 import wheel { Handle, Wheel }
 
 // Fires all that's due by `until`, and lists each event after the tick that it fired on.
-fn fire_all<T: Owned>(edit timers: Wheel<T>, until: Int) -> List<(Int, T)> {
+pub fn fire_all<T: Owned>(edit timers: Wheel<T>, until: Int) -> List<(Int, T)> {
   var fired = List<(Int, T)>()
   while timers.fire_next(until) is some(event) { fired.push((timers.now, event)) }
   fired
