@@ -2,11 +2,20 @@
 // last good save.
 
 import bytes { Bytes }
+import format
 import json
-import wheel { Wheel }
+import wheel { Handle, Wheel }
 import ./saving { fire_all }
 
-type Event = wheat | script(json.Tree) | basket(Basket)
+type Event =
+  | wheat
+  | script(json.Tree)
+  | basket(Basket)
+  | sign(Sign)
+  | flock(Set<Hen>)
+  | sack(Sack)
+  | tally(Tally)
+  | all_of(List<Event>)
 
 Event is Bytes
 
@@ -72,4 +81,94 @@ test "an empty basket is noticed as any one of a thousand timers" {
   }
 
   expect Wheel<Event>.load(timers.save(), 1000).is_full()
+}
+
+// This is written as its text, and a blank one isn't read.
+data Sign { words: Text }
+
+Sign is Shown, FromText {
+  fn text(self) -> Text { @words }
+  fn read(text: Str) -> Sign? {
+    if text.is_empty() { none } else { Sign { words: text } }
+  }
+}
+
+// A hen's age isn't written, so a set of two with one name is read as having the same hen twice.
+data Hen { name: Text, age: Int }
+
+Hen is StandIn {
+  fn stand_in(self) -> Text { @name }
+  fn from_stand_in(take name: Text) -> Hen? { Hen { name, age: 0 } }
+}
+
+// The room isn't written, so a sack that holds more than the default breaks its rule when it's
+// read.
+data Sack { grain: Int, room: Int = 10 } where grain <= room
+
+Sack is Bytes { skip room }
+
+// This writes all of its marks, and reads just one.
+data Tally { marks: List<Int> }
+
+Tally is Bytes {
+  fn put_to(self, edit out: bytes.Out, _: format.Levels) {
+    for mark in @marks { out.put_int(mark) }
+  }
+
+  fn get_from<I: format.Reader of bytes.In>(edit input: I, _: format.Levels) -> Tally? {
+    Tally { marks: [try input.int()] }
+  }
+}
+
+// Each is a way for an event to be written and not read back.
+type Flaw =
+  | deep_json
+  | refused_stand_in
+  | refused_text
+  | same_key
+  | broken_rule
+  | unread_end
+  | deep_nest
+
+// Returns an event that has the flaw, or else one of the same shape that just avoids it.
+fn event_with(flaw: Flaw, is_flawed: Bool) -> Event {
+  match flaw {
+    :deep_json => script(100 + Int(is_flawed))
+    :refused_stand_in => basket(1 - Int(is_flawed))
+    :refused_text => :sign(Sign { words: if is_flawed { "" } else { "eggs" } })
+    :same_key => {
+      name: Text = if is_flawed { "Ada" } else { "Bea" }
+      :flock(Set.of([Hen { name: "Ada", age: 0 }, Hen { name, age: Int(is_flawed) }]))
+    }
+    :broken_rule => :sack(Sack { grain: 10 + Int(is_flawed), room: 10 + Int(is_flawed) })
+    :unread_end => :tally(Tally { marks: List.filled(1 + Int(is_flawed), 7) })
+    :deep_nest => nested(:wheat, if is_flawed { 300 } else { 50 })
+  }
+}
+
+fn nested(take event: Event, depth: Int) -> Event {
+  var outer = event
+  for _ in 0..depth { outer = :all_of([outer]) }
+  outer
+}
+
+data Drawn { due: u16, flaw: Flaw, is_flawed: Bool, depth: Int where 0 <= it <= 2 }
+
+test "a farm either saves and comes back whole, or has a flawed event and isn't saved" (
+  farm: List<Drawn>,
+) {
+  var timers = Wheel<Event>.new(farm.size), flawed = List<Handle>()
+  for drawn in farm {
+    event = nested(event_with(drawn.flaw, drawn.is_flawed), drawn.depth)
+    handle = timers.schedule_at(drawn.due, event)
+    if drawn.is_flawed { flawed.push(handle) }
+  }
+
+  for handle in flawed {
+    expect timers.save() fails _
+    expect timers.cancel(handle) is not none
+  }
+
+  var loaded = Wheel<Event>.load(timers.save(), farm.size)
+  expect fire_all(edit loaded, 1 << 16) == fire_all(edit timers, 1 << 16)
 }
