@@ -6,11 +6,20 @@ part of wheel
 // Why a save wasn't loaded: it's `:damaged`, `:newer` or `:too_large`.
 pub type BadSave = envelope.BadSave
 
+// Why a wheel wasn't saved: one of its events can be written, but not read back.
+pub data UnreadableEvent {}
+
+UnreadableEvent is Shown {
+  fn text(self) -> Text {
+    "an event couldn't be read back, so the timing wheel wasn't saved"
+  }
+}
+
 data SavedWheel is Bytes { now: Tick, calendar: SavedCalendar, serials: SavedSerials }
 
-// Returns bytes that `load` makes into a wheel which plays on just as this one would. It only fails
-// if an event's type contains itself, and one is nested too deeply to be read back.
-pub fn Wheel.save<T: Owned + Bytes<Anywhere>>(self) -> List<u8> fails TooDeep {
+// Returns bytes that `load` makes into a wheel which plays on just as this one would. It fails if
+// an event is nested too deeply to be written, or can't be read back.
+pub fn Wheel.save<T: Owned + Bytes<Anywhere>>(self) -> List<u8> fails TooDeep | UnreadableEvent {
   claim if succeeds { envelope.has_capacity(result, @capacity()) }
 
   saved = SavedWheel { now: @now, calendar: @calendar.saved(@now), serials: @serials.saved() }
@@ -19,10 +28,21 @@ pub fn Wheel.save<T: Owned + Bytes<Anywhere>>(self) -> List<u8> fails TooDeep {
   for record in saved.calendar.records {
     invariant envelope.has_capacity(save, @capacity())
 
-    if @records()[record.index].event is some(event) { bytes.encode_deep_to(event, edit save) }
+    if @records()[record.index].event is some(event) { write_event(event, edit save) }
   }
 
   envelope.seal(save)
+}
+
+// Appends an event, and reads it back as `load` will. A type's reader can refuse what its writer
+// wrote, and only reading finds that out.
+fn write_event<T: Owned + Bytes<Anywhere>>(event: T, edit save: List<u8>)
+    fails TooDeep | UnreadableEvent {
+  claim save.starts_with(old save)
+
+  var at = save.size
+  bytes.encode_deep_to(event, edit save)
+  if bytes.try_decode_at<T>(save, edit at) is none or at != save.size { fail UnreadableEvent {} }
 }
 
 // Makes a wheel from a save. It owns the handles that were given out before the save. One whose

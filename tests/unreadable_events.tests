@@ -4,7 +4,7 @@
 import bytes { Bytes }
 import format
 import json
-import wheel { Handle, Wheel }
+import wheel { Handle, UnreadableEvent, Wheel }
 import ./saving { fire_all }
 
 type Event =
@@ -49,7 +49,7 @@ test "a farm with a deeper script isn't saved until that's cancelled" {
   var timers = Wheel<Event>.new(10)
   wheat = timers.schedule_at(5, :wheat)
   deep = timers.schedule_at(9, script(each(101, 300, 1000)))
-  expect timers.save() fails _
+  expect timers.save() fails UnreadableEvent {}
   expect timers.size == 2 and timers.due_tick(wheat) == 5 and timers.due_tick(deep) == 9
 
   timers.cancel(deep)
@@ -64,7 +64,7 @@ test "a farm with an empty basket isn't saved, and plays on" {
   expect Wheel<Event>.load(timers.save(), 10).size == 2
 
   timers.schedule_at(12, basket(0))
-  expect timers.save() fails _
+  expect timers.save() fails UnreadableEvent {}
   expect fire_all(edit timers, 20) == [(5, :wheat), (9, basket(1)), (12, basket(0))]
 }
 
@@ -75,12 +75,19 @@ test "an empty basket is noticed as any one of a thousand timers" {
   for due, handle in handles {
     timers.cancel(handle)
     empty = timers.schedule_at(due, basket(0))
-    expect timers.save() fails _
+    expect timers.save() fails UnreadableEvent {}
     timers.cancel(empty)
     timers.schedule_at(due, basket(1))
   }
 
   expect Wheel<Event>.load(timers.save(), 1000).is_full()
+}
+
+test "a failed save says why" {
+  var timers = Wheel<Event>.new(1), shown = ""
+  timers.schedule_at(5, basket(0))
+  _ = timers.save() catch reason { shown = "{reason}" }
+  expect shown == "an event couldn't be read back, so the timing wheel wasn't saved"
 }
 
 // This is written as its text, and a blank one isn't read.
