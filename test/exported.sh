@@ -1,0 +1,17 @@
+#!/bin/sh
+# Builds hosts/farm.stet for Python, and checks that the package's failures arrive there.
+set -eu
+
+package=$PWD
+game=$(mktemp -d)
+trap 'rm -rf "$game"' EXIT
+cd "$game"
+
+# Code in this project may export its private modules' types, so the game needs a project of its own.
+stet new . package empty --name farm
+stet add "$package" farm/wheel
+sed 's|^import wheel|import farm/wheel|' "$package/hosts/farm.stet" > farm.stet
+
+stet build --lib python farm.stet -o dist
+python3 -m zipfile -e dist/*.whl site-packages
+PYTHONPATH=site-packages python3 -B "$package/hosts/farm_test.py"
