@@ -1,5 +1,6 @@
 #!/bin/sh
-# Builds hosts/farm.stet for Python, and checks that the package's failures arrive there.
+# Checks that hosts/farm.stet can be exported to each language, and that the package's failures
+# arrive in Python.
 set -eu
 
 package=$PWD
@@ -12,6 +13,7 @@ stet new . package empty --name farm
 stet add "$package" farm/wheel
 sed 's|^import wheel|import farm/wheel|' "$package/hosts/farm.stet" > farm.stet
 
+stet check --lib python,rust,c,js,wasm,go,swift,kotlin
 stet build --lib python farm.stet -o dist
 python3 -m zipfile -e dist/*.whl site-packages
 PYTHONPATH=site-packages python3 -B "$package/hosts/farm_test.py"
