@@ -20,6 +20,7 @@
 14. A small farm makes a small save, however much room its wheel has. If I've never had more than N timers at once, and my events are a kind and a 32-bit number, it takes at most 200 + 50 × N bytes, even after a billion firings.
 15. A loaded wheel has all the room that the original had.
 16. If saving succeeds, the same game can load that save, within README.md's limits. If an event can be written and not read back, saving fails with a reason that I can show, and the wheel is as it was.
+17. Every reason that the package gives can be exported to another language.
 
 ## Other rules
 - An advance to a tick that has passed does nothing, and isn't an error, since a firing may itself have advanced the clock further.

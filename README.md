@@ -45,6 +45,7 @@ demo/main.stet is a longer example. To try it, `stet build demo/main.stet -o tmp
 - **A timer that's firing** has already left the wheel. Its record is free for a new timer, and its handle finds nothing.
 - **A handle** belongs to the wheel that it came from. In another wheel it may match some other timer, and a copy counts as another wheel. A loaded wheel owns just the handles that were given out before its save, and those that it gives out itself. So if you replace a wheel or go back to a save, do the same with its handles.
 - **A refused event is dropped.** If yours can't be copied, check `is_full()` and the tick first.
+- **Every failure can be exported** to another language. Your `export fn` lists `Refusal` for scheduling, `TooDeep | UnreadableEvent` for saving and `BadSave` for loading, as in hosts/farm.stet.
 
 ## Saving a game
 A loaded wheel plays on exactly as the original would have, with the same firings in the same order, and the same new handles.
@@ -150,6 +151,7 @@ The proofs rest on a claim on `Wheel` itself, which every call has to keep: the 
 - **That saving fails just when an event wouldn't load.** Each event is read back on every save. tests/unreadable_events.tests draws farms whose events can't be read in seven different ways.
 - **A save's size.** tests/small_saves.tests checks it as farms grow and shrink, with the widest ticks and numbers, and wheel.tests does the same with worn-out records. test/small_farm.stet checks it at a capacity of twenty million, and after ten million firings, or a billion if you ask.
 - **That a bad save is noticed, and gets the right reason.** tests/saving.tests tries every cut and every change to one byte of a save. tests/edited.tests repairs the checksums, and plays whatever loads.
+- **That every failure can be exported.** test/exported.sh checks a game for each language, and calls it from Python.
 - **Constant time.** The proof counts links, and wouldn't notice some other loop, such as a search of the records. test/constant_time.stet fails if scheduling and cancelling are 20 times slower among a million timers on one tick than among a thousand, whether that tick is distant, cascaded or half fired.
 - **That scheduling doesn't panic** until the handles run out, which takes at least 9 × 10^17 timers (serials.tests and test/one_record.stet). Running out is checked at run time. A save that says it has used more than that is refused, so an edited one can't bring the panic near.
 - **That a tick fires in rounds.** The proofs let timers on one tick fire in any order, so they'd allow endless new ones to hold up an old one. tests/fairness.tests keeps adding to a tick, and fails if any timer is held up.

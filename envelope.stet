@@ -5,6 +5,7 @@
 // version and the checksum where they are, so that this one can tell their saves from damaged ones.
 
 import crc
+import ./wheel { BadSave }
 
 const signature = "WHEL"
 const version: u32 = 2
@@ -13,19 +14,6 @@ const version_at = 4
 const capacity_at = 8
 const contents_at = 12
 const checksum_size = 4
-
-// Why a save wasn't loaded.
-pub type BadSave = damaged | newer | too_large
-
-BadSave is Shown {
-  fn text(self) -> Text {
-    match self {
-      :damaged => "the save is damaged, or isn't a timing wheel's"
-      :newer => "the save is from a newer version"
-      :too_large => "the saved wheel's capacity is above the limit"
-    }
-  }
-}
 
 // Returns the start of a save. The caller appends the contents, and then seals it.
 pub fn begin(capacity: u32) -> List<u8> {

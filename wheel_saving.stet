@@ -3,8 +3,18 @@
 
 part of wheel
 
-// Why a save wasn't loaded: it's `:damaged`, `:newer` or `:too_large`.
-pub type BadSave = envelope.BadSave
+// Why a save wasn't loaded. A game can only export a failure that's declared in a public module.
+pub type BadSave = damaged | newer | too_large
+
+BadSave is Shown {
+  fn text(self) -> Text {
+    match self {
+      :damaged => "the save is damaged, or isn't a timing wheel's"
+      :newer => "the save is from a newer version"
+      :too_large => "the saved wheel's capacity is above the limit"
+    }
+  }
+}
 
 // Why a wheel wasn't saved: one of its events can be written, but not read back.
 pub data UnreadableEvent {}
