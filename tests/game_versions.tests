@@ -73,3 +73,71 @@ test "a byte after the last event is damage, even with the checksum repaired" {
     expect Wheel<Later>.load(lengthened, 10) fails :damaged
   }
 }
+
+// These are ways in which a game might change its record of an egg.
+data Egg is Bytes { grams: Int }
+data SmallEgg is Bytes { grams: Int where 0 <= it < 50 }
+data BrownEgg is Bytes { grams: Int, is_brown: Bool }
+data NamedEgg is Bytes { grams: Int, name: Text? }
+data WordyEgg is Bytes { grams: Text }
+data AnyEgg is Bytes { rest: bytes.Unknown }
+data FineEgg { milligrams: i128 }
+
+FineEgg is Bytes {
+  is_saved = true
+  version = 2
+  fn upgrade(take before: Egg) -> FineEgg { FineEgg { milligrams: i128(before.grams) * 1000 } }
+}
+
+// Saves some events, and loads them in a game of each version.
+fn try_each_version<T: Owned + Copy + Bytes<Anywhere>>(events: [T]) {
+  var timers = Wheel<T>.new(events.size)
+  for due, event in events { timers.schedule_at(due, event) }
+  (save, written) = (timers.save(), events.map(event => bytes.encode(event)))
+
+  expect_right_answer<Earlier>(save, written)
+  expect_right_answer<Later>(save, written)
+  expect_right_answer<Egg>(save, written)
+  expect_right_answer<SmallEgg>(save, written)
+  expect_right_answer<BrownEgg>(save, written)
+  expect_right_answer<NamedEgg>(save, written)
+  expect_right_answer<WordyEgg>(save, written)
+  expect_right_answer<AnyEgg>(save, written)
+  expect_right_answer<FineEgg>(save, written)
+  expect_right_answer<List<Egg>>(save, written)
+  expect_right_answer<Int?>(save, written)
+  expect_right_answer<(Int, Int)>(save, written)
+  expect_right_answer<Set<Int>>(save, written)
+}
+
+// The save has to load if the game can read each of its events, and otherwise say that it can't.
+fn expect_right_answer<T: Owned + Bytes<Anywhere>>(save: [u8], events: [List<u8>]) {
+  if events.all(event => bytes.try_decode<T>(event) is not none) {
+    expect Wheel<T>.load(save).size == events.size
+  } else {
+    expect refusal<T>(save) == unreadable
+  }
+}
+
+// A farm from each of several versions of the game.
+data Farms {
+  animals: List<Later>,
+  eggs: List<Egg>,
+  brown_eggs: List<BrownEgg>,
+  named_eggs: List<NamedEgg>,
+  fine_eggs: List<FineEgg>,
+  boxes: List<List<NamedEgg>>,
+  counts: List<Int?>,
+  rows: List<List<Int>>,
+}
+
+test "a save that nobody altered is never damaged, whichever version reads it" (farms: Farms) {
+  try_each_version(farms.animals)
+  try_each_version(farms.eggs)
+  try_each_version(farms.brown_eggs)
+  try_each_version(farms.named_eggs)
+  try_each_version(farms.fine_eggs)
+  try_each_version(farms.boxes)
+  try_each_version(farms.counts)
+  try_each_version(farms.rows)
+}
