@@ -20,7 +20,8 @@
 14. A small farm makes a small save, however much room its wheel has. If I've never had more than N timers at once, and my events are a kind and a 32-bit number, it takes at most 200 + 50 × N bytes, even after a billion firings.
 15. A loaded wheel has all the room that the original had.
 16. If saving succeeds, the same game can load that save, within README.md's limits. If an event can be written and not read back, saving fails with a reason that I can show, and the wheel is as it was.
-17. Every reason that the package gives can be exported to another language.
+17. A save that nobody has altered is never called damaged, whichever version of my game wrote it. If my game can't read one of its events, it's refused with a reason of its own.
+18. Every reason that the package gives can be exported to another language.
 
 ## Other rules
 - An advance to a tick that has passed does nothing, and isn't an error, since a firing may itself have advanced the clock further.
@@ -30,5 +31,6 @@
 - A loaded wheel goes on from its save's count of handles. Even if the save was edited, it has at least 2 × 10^16 left.
 - A save that says it has used more than 9 × 10^17 handles is refused as damaged, even if it came from a wheel that was edited to just below that and then played.
 - Saves are written in version 2 of the format, which the package's earlier versions refuse as newer.
-- A save with a wrong checksum is refused as damaged, whatever version or capacity it gives. Otherwise newer comes before too large, and that before any other damage.
+- A save with a wrong checksum is refused as damaged, whatever version or capacity it gives. Otherwise newer comes before too large, and that before an unreadable event or any other damage.
+- Loading stops at the first fault that it meets. So an edited save with a repaired checksum may be refused for an unreadable event though it's damaged too, and it is if an event is missing or garbled.
 - An edited save with a repaired checksum loads if it describes a sound wheel, even one that no play could have led to.

@@ -35,7 +35,7 @@ demo/main.stet is a longer example. To try it, `stet build demo/main.stet -o tmp
 | `fire_next(until)` | Does the same one timer at a time, for a loop of your own. It returns none once the clock has reached `until`. |
 | `waiting()` | Lists each waiting timer once, in no particular order, with its `handle`, `due` and `event`: `for timer in timers.waiting() { … }`. It borrows the events, and takes time in proportion to the capacity. |
 | `save()` | Returns the wheel as bytes, or fails with `UnreadableEvent` or `TooDeep`. |
-| `Wheel<T>.load(save, max_capacity)` | Makes a wheel from those bytes, or fails with `:damaged`, `:newer` or `:too_large`. The limit is optional. |
+| `Wheel<T>.load(save, max_capacity)` | Makes a wheel from those bytes, or fails with `:damaged`, `:newer`, `:too_large` or `:unreadable_event`. The limit is optional. |
 | `handle.to_int()`, `Handle.from_int(number)` | Turn a handle into a number and back. A number that isn't a waiting timer's gives none, or a handle that finds nothing. |
 | `now`, `size`, `capacity()`, `is_full()` | The clock, the number of waiting timers, and the room for them. |
 
@@ -89,7 +89,8 @@ fn main() { come_back(play_and_quit()) }
 - **Events** of your own type need a line for `Bytes`, but only if you save them. They can hold numbers, text, handles, and records, variants and lists of those.
 - **Saving fails if an event wouldn't load,** with a reason that you can show. The wheel is left as it was, so keep your last good save, and try again once that timer has fired or been cancelled. The reason is `TooDeep` if the event's type contains itself, and it's nested beyond the 256 levels that Stet can read. Otherwise it's `UnreadableEvent`, as for a `json.Tree` of over 100 levels, or a value that your own `from_stand_in` refuses. To find that out, saving reads each event back. It doesn't compare the two, so what your conversion leaves out is lost.
 - **You can save at any time,** even within a firing or after one has failed. The timer that's firing has left, so it isn't saved.
-- **A bad save** fails with a `BadSave`, which you can show. It's `:damaged` if it isn't a save, was cut short, lengthened or altered, or has events that can't be read as your type. It's `:newer` if it's in a later version of the format, and `:too_large` if its capacity is above your limit, which is checked before anything is allocated.
+- **A bad save** fails with a `BadSave`, which you can show. It's `:damaged` if it isn't a save, or was cut short, lengthened or altered. It's `:newer` if it's in a later version of the format, and `:too_large` if its capacity is above your limit, which is checked before anything is allocated. After those, it's `:unreadable_event` if an event can't be read as your type.
+- **Keep a save that's refused as `:unreadable_event`,** and don't save over it. Another version of your game, such as a later one with a new kind of animal, may load it whole. Keep one that's `:newer` or `:too_large` too.
 - **Give `max_capacity` for any save that a player could have edited.** A loaded wheel has its whole capacity, so a save of 50 bytes can ask for more memory than you have, which ends the program.
 - **The checksum doesn't stop cheating.** A player who repairs it can load any farm that keeps the wheel's rules, so don't trust what its events hold, such as an index.
 - **A handle** is written as its number in any of Stet's formats. That may be negative and may need all 64 bits, so don't pass it through a float, as JavaScript's JSON does.
@@ -150,7 +151,7 @@ The proofs rest on a claim on `Wheel` itself, which every call has to keep: the 
 - **That every save loads, and plays on as the original would,** so that no timer is lost, and each handle from before the save finds its own timer or none. tests/model.tests reloads at random moments, even within firings, and compares every firing and handle with a wheel that's never saved. test/saved_farm.stet does that for a million timers, and checks the save's size and speed. tests/old_saves.tests keeps saves that later versions have to load.
 - **That saving fails just when an event wouldn't load.** Each event is read back on every save. tests/unreadable_events.tests draws farms whose events can't be read in seven different ways.
 - **A save's size.** tests/small_saves.tests checks it as farms grow and shrink, with the widest ticks and numbers, and wheel.tests does the same with worn-out records. test/small_farm.stet checks it at a capacity of twenty million, and after ten million firings, or a billion if you ask.
-- **That a bad save is noticed, and gets the right reason.** tests/saving.tests tries every cut and every change to one byte of a save. tests/edited.tests repairs the checksums, and plays whatever loads.
+- **That a bad save is noticed, and gets the right reason.** tests/saving.tests tries every cut and every change to one byte of a save. tests/edited.tests repairs the checksums, and plays whatever loads. tests/game_versions.tests loads unaltered saves as other types of event, and fails if one is called damaged.
 - **That every failure can be exported.** test/exported.sh checks a game for each language, and calls it from Python.
 - **Constant time.** The proof counts links, and wouldn't notice some other loop, such as a search of the records. test/constant_time.stet fails if scheduling and cancelling are 20 times slower among a million timers on one tick than among a thousand, whether that tick is distant, cascaded or half fired.
 - **That scheduling doesn't panic** until the handles run out, which takes at least 9 × 10^17 timers (serials.tests and test/one_record.stet). Running out is checked at run time. A save that says it has used more than that is refused, so an edited one can't bring the panic near.

@@ -26,5 +26,6 @@ test "a bad save says why" {
     "the save is damaged, or isn't a timing wheel's",
     "the save is from a newer version",
     "the saved wheel's capacity is above the limit",
+    "an event in the save can't be read as this game's type",
   ]
 }

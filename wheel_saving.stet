@@ -4,7 +4,7 @@
 part of wheel
 
 // Why a save wasn't loaded. A game can only export a failure that's declared in a public module.
-pub type BadSave = damaged | newer | too_large
+pub type BadSave = damaged | newer | too_large | unreadable_event
 
 BadSave is Shown {
   fn text(self) -> Text {
@@ -12,6 +12,7 @@ BadSave is Shown {
       :damaged => "the save is damaged, or isn't a timing wheel's"
       :newer => "the save is from a newer version"
       :too_large => "the saved wheel's capacity is above the limit"
+      :unreadable_event => "an event in the save can't be read as this game's type"
     }
   }
 }
@@ -65,27 +66,27 @@ pub fn Wheel.load<T: Owned + Bytes<Anywhere>>(
   claim if succeeds { envelope.has_capacity(save, result.capacity()) }
 
   (version, capacity, contents) = envelope.open(save, max_capacity)
-  Wheel<T>.from_contents(version, capacity, contents) else fail :damaged
+  Wheel<T>.from_contents(version, capacity, contents)
 }
 
-// Returns none unless the contents describe a sound wheel, with nothing left over.
+// Fails unless the contents describe a sound wheel, with nothing left over.
 fn Wheel.from_contents<T: Owned + Bytes<Anywhere>>(
   version: u32,
   capacity: u32,
   contents: [u8],
-) -> Wheel<T>? {
-  claim if result is some(wheel) { wheel.capacity() == capacity }
+) -> Wheel<T> fails BadSave {
+  claim if succeeds { result.capacity() == capacity }
 
   var at = 0
-  saved = try bytes.try_decode_at<SavedWheel>(contents, edit at)
-  if saved.calendar.records.size > capacity { return none }
+  saved = bytes.try_decode_at<SavedWheel>(contents, edit at) else fail :damaged
+  if saved.calendar.records.size > capacity { fail :damaged }
 
   // Version 1 only differs in having every record, even those that were never used.
-  if version == 1 and saved.calendar.records.size < capacity { return none }
+  if version == 1 and saved.calendar.records.size < capacity { fail :damaged }
 
   now = saved.now
-  serials = try Serials.restore(capacity, saved.serials)
-  var calendar = try Calendar<T>.without_timers(capacity, saved.calendar, now)
+  serials = Serials.restore(capacity, saved.serials) else fail :damaged
+  var calendar = Calendar<T>.without_timers(capacity, saved.calendar, now) else fail :damaged
   for count, timer in saved.calendar.timers {
     invariant calendar.is_ready(now) and calendar.lists.records.size == capacity + 1
     invariant count + calendar.lists.free_count() == capacity
@@ -96,15 +97,16 @@ fn Wheel.from_contents<T: Owned + Bytes<Anywhere>>(
       }
     }
 
-    event = try bytes.try_decode_at<T>(contents, edit at)
-    if not calendar.can_put_back(timer, now) { return none }
+    // The checksum was right, so another version of the game may well have written this event.
+    event = bytes.try_decode_at<T>(contents, edit at) else fail :unreadable_event
+    if not calendar.can_put_back(timer, now) { fail :damaged }
     index = calendar.put_back(timer, now, event)
 
     // With no number, a worn-out record's timer would have no handle.
     is_worn_out = calendar.lists.records[index].stamp.generation() == worn_out
-    if is_worn_out and serials.holder(serials.latest_of(index)) != index { return none }
+    if is_worn_out and serials.holder(serials.latest_of(index)) != index { fail :damaged }
   }
 
-  if at != contents.size { return none }
+  if at != contents.size { fail :damaged }
   Wheel { now, size: saved.calendar.timers.size, calendar, serials }
 }

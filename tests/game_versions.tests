@@ -12,14 +12,6 @@ type Later = wheat | hen | goat
 Earlier is Bytes { is_saved = true }
 Later is Bytes { is_saved = true }
 
-const unreadable = "an event in the save can't be read as this game's type"
-
-// Returns what a game shows when it can't load a save, or none if it can.
-fn refusal<T: Owned + Bytes<Anywhere>>(save: [u8]) -> Text? {
-  _ = Wheel<T>.load(save) catch reason { return "{reason}" }
-  none
-}
-
 fn save_with_goat() -> List<u8> {
   var timers = Wheel<Later>.new(10)
   timers.schedule_at(5, :wheat)
@@ -29,7 +21,7 @@ fn save_with_goat() -> List<u8> {
 
 test "a save with a goat only loads in the earlier game once the goat has gone" {
   save = save_with_goat()
-  expect refusal<Earlier>(save) == unreadable
+  expect Wheel<Earlier>.load(save, 10) fails :unreadable_event
 
   var later = Wheel<Later>.load(save, 10)
   expect later.waiting().map(timer => (timer.due, timer.event)).sorted_by(timer => timer.0)
@@ -74,6 +66,11 @@ test "a byte after the last event is damage, even with the checksum repaired" {
   }
 }
 
+// This version's cases have the same names, and hold more.
+type Detailed = wheat(Int) | hen(Int, Text?) | goat
+
+Detailed is Bytes
+
 // These are ways in which a game might change its record of an egg.
 data Egg is Bytes { grams: Int }
 data SmallEgg is Bytes { grams: Int where 0 <= it < 50 }
@@ -97,6 +94,7 @@ fn try_each_version<T: Owned + Copy + Bytes<Anywhere>>(events: [T]) {
 
   expect_right_answer<Earlier>(save, written)
   expect_right_answer<Later>(save, written)
+  expect_right_answer<Detailed>(save, written)
   expect_right_answer<Egg>(save, written)
   expect_right_answer<SmallEgg>(save, written)
   expect_right_answer<BrownEgg>(save, written)
@@ -107,7 +105,9 @@ fn try_each_version<T: Owned + Copy + Bytes<Anywhere>>(events: [T]) {
   expect_right_answer<List<Egg>>(save, written)
   expect_right_answer<Int?>(save, written)
   expect_right_answer<(Int, Int)>(save, written)
+  expect_right_answer<[Int; 2]>(save, written)
   expect_right_answer<Set<Int>>(save, written)
+  expect_right_answer<Map<Int, Int>>(save, written)
 }
 
 // The save has to load if the game can read each of its events, and otherwise say that it can't.
@@ -115,13 +115,14 @@ fn expect_right_answer<T: Owned + Bytes<Anywhere>>(save: [u8], events: [List<u8>
   if events.all(event => bytes.try_decode<T>(event) is not none) {
     expect Wheel<T>.load(save).size == events.size
   } else {
-    expect refusal<T>(save) == unreadable
+    expect Wheel<T>.load(save) fails :unreadable_event
   }
 }
 
 // A farm from each of several versions of the game.
 data Farms {
   animals: List<Later>,
+  details: List<Detailed>,
   eggs: List<Egg>,
   brown_eggs: List<BrownEgg>,
   named_eggs: List<NamedEgg>,
@@ -133,6 +134,7 @@ data Farms {
 
 test "a save that nobody altered is never damaged, whichever version reads it" (farms: Farms) {
   try_each_version(farms.animals)
+  try_each_version(farms.details)
   try_each_version(farms.eggs)
   try_each_version(farms.brown_eggs)
   try_each_version(farms.named_eggs)
