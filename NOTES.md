@@ -13,7 +13,10 @@
 7. Once the wheel is made or loaded, it allocates nothing, except to save.
 8. If I save and load, my farm plays on exactly as if I hadn't: the same firings in the same order and rounds, the same refusals and the same new handles. That holds whenever I save, even within a firing.
 9. A handle from before the save never cancels any timer but its own. A number that isn't a waiting timer's is refused or finds nothing.
-10. Whatever bytes I load, they're refused, or I get a wheel that keeps all of these rules. Within my limit on its capacity, loading never panics or hangs.
+10. Whatever bytes I load, they're refused, or I get a wheel that keeps all of these rules. Loading never panics or hangs, within these limits:
+    - The promise leaves out wide events that contain themselves, which are those whose own fields take over 1,200 bytes. Saving or loading one may stop the game. To reshape one, I keep its wide part in a List or a Box. A narrower one needs up to 1 MiB of stack.
+    - My events' own conversions have to end without a panic.
+    - Memory has to last.
 11. A save that's cut short, lengthened or has any one byte changed is refused.
 12. Today's saves load in every later version of the package.
 13. Listing shows each waiting timer once. Neither listing nor saving changes the wheel.

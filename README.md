@@ -86,7 +86,7 @@ fn main() { come_back(play_and_quit()) }
 ```
 
 - **A save's size follows the farm,** and not the capacity. If a wheel has never had more than N timers at once, and its events are a kind and a 32-bit number, it saves in at most 200 + 50 × N bytes. Larger events add their own size. An empty farm takes about 50 bytes, 100 timers about 3 KB, and a million about 26 MB.
-- **Events** of your own type need a line for `Bytes`, but only if you save them. They can hold numbers, text, handles, and records, variants and lists of those.
+- **Events** of your own type need a line for `Bytes`, but only if you save them. They can hold numbers, text, handles, and records, variants and lists of those. A type that contains itself mustn't be wide (see the limits below).
 - **Saving fails if an event wouldn't load,** with a reason that you can show. The wheel is left as it was, so keep your last good save, and try again once that timer has fired or been cancelled. The reason is `TooDeep` if the event's type contains itself, and it's nested beyond the 256 levels that Stet can read. Otherwise it's `UnreadableEvent`, as for a `json.Tree` of over 100 levels, or a value that your own `from_stand_in` refuses. To find that out, saving reads each event back. It doesn't compare the two, so what your conversion leaves out is lost.
 - **You can save at any time,** even within a firing or after one has failed. The timer that's firing has left, so it isn't saved.
 - **A bad save** fails with a `BadSave`, which you can show. It's `:damaged` if it isn't a save, or was cut short, lengthened or altered. It's `:newer` if it's in a later version of the format, and `:too_large` if its capacity is above your limit, which is checked before anything is allocated. After those, it's `:unreadable_event` if an event can't be read as your type.
@@ -94,6 +94,15 @@ fn main() { come_back(play_and_quit()) }
 - **Give `max_capacity` for any save that a player could have edited.** A loaded wheel has its whole capacity, so a save of 50 bytes can ask for more memory than you have, which ends the program.
 - **The checksum doesn't stop cheating.** A player who repairs it can load any farm that keeps the wheel's rules, so don't trust what its events hold, such as an index.
 - **A handle** is written as its number in any of Stet's formats. That may be negative and may need all 64 bits, so don't pass it through a float, as JavaScript's JSON does.
+
+### Limits on saving and loading
+If saving succeeds, the same game can load that save, and no bytes make loading panic or hang. Both hold within these limits:
+- **They leave out wide events that contain themselves.** A type is wide if its own fields take over 1,200 bytes, which is 150 Ints, and `stet check` then warns of it (deep-input). Saving or loading such an event may run out of stack and stop the game, and an edited save can nest it more deeply than you ever do. The package can't tell how much stack is left. To reshape one, keep the wide part in a List or a Box, whose contents don't count. A narrower type that contains itself needs up to 1 MiB of stack, so mind the size of a host's threads.
+  ```stet
+  data WidePlan { grid: [Int; 65536], then: List<WidePlan> }  // This may stop the game.
+  data Plan { grid: List<Int>, then: List<Plan> }             // This saves and loads.
+  ```
+- **Your own conversions have to end without a panic.** Loading runs any `where`, `from_stand_in`, `read` or `upgrade` of your events, and saving runs them too as it reads each event back.
 
 ## How it works, and how fast
 There are seven wheels, one for each ten bits of a tick. A timer waits in the finest wheel that reaches as far as its delay, and cascades into a finer one when the clock gets to its slot. Most of the time goes to cache misses, so the design overlaps or avoids them:
@@ -132,7 +141,7 @@ These hold for a wheel from the moment that it's made or loaded, after any seque
 - **Scheduling and cancelling walk no list.** Each reads at most three links, and looks up the first timer of at most eight lists.
 - **Whatever bytes you load, they're refused, or you get a wheel that keeps these rules from then on,** and whose capacity is within your limit.
 - **If a wheel's save loads, it has that wheel's capacity.**
-- **Loading always ends and never panics,** so long as memory lasts.
+- **Loading Int events always ends and never panics,** so long as memory lasts.
 - **A listing** shows each waiting timer once, with its own handle, due tick and event, and shows nothing else. It never allocates or panics.
 - **A handle that's turned into a number comes back the same,** and no number makes `from_int` panic.
 
@@ -145,7 +154,7 @@ The proofs rest on a claim on `Wheel` itself, which every call has to keep: the 
 - `advance_to` is proved for this package's closures, and not for yours. But the one in proved.stet stands for any firing, since it schedules, cancels, advances and fails in any order. An advance isn't proved to end, since a firing can keep adding timers. A closure that replaces the whole wheel isn't covered.
 - They say nothing about a handle that's used in another wheel.
 - They don't say that saving ends without a panic, or that any save loads.
-- That loading ends and never panics is only proved for Int events. Others are read by Stet's `bytes`, which runs any `where`, stand-in or `upgrade` of yours (`stet doc BYTES.untrusted`).
+- That loading ends and never panics is only proved for Int events. Others rely on Stet's `bytes` (`stet doc BYTES.untrusted`), within the limits on saving and loading above.
 
 ## What's only tested
 - **That every save loads, and plays on as the original would,** so that no timer is lost, and each handle from before the save finds its own timer or none. tests/model.tests reloads at random moments, even within firings, and compares every firing and handle with a wheel that's never saved. test/saved_farm.stet does that for a million timers, and checks the save's size and speed. tests/old_saves.tests keeps saves that later versions have to load.

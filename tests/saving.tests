@@ -206,3 +206,26 @@ test "a game can upgrade the events in its old saves" {
   var upgraded = reloaded(Wheel<Egg>.load(timers.save()))
   expect upgraded.fire_next(5) == Egg { milligrams: 60_000 }
 }
+
+// With an array for its grid, this would be too wide to contain itself, and could run out of stack.
+data Plan is Bytes { grid: List<Int>, then: List<Plan> }
+
+test "a plan of 65,536 numbers can be nested 70 deep if they're in a list" {
+  grid = List.filled_by(65_536, n => n)
+  var plan = Plan { grid, then: [] }
+  for _ in 1..70 { plan = Plan { grid, then: [plan] } }
+  expect_comes_back(plan)
+}
+
+// This takes just under the 1,200 bytes that README.md allows an event which contains itself.
+data Sketch is Bytes { grid: [Int; 145], then: List<Sketch> }
+
+test "an event that's nearly too wide comes back at the greatest depth that's saved" {
+  var sketch = Sketch { grid: [7; 145], then: [] }
+  for _ in 1..128 { sketch = Sketch { grid: [7; 145], then: [sketch] } }
+  expect_comes_back(sketch)
+
+  var timers = Wheel<Sketch>.new(1)
+  timers.schedule_at(5, Sketch { grid: [7; 145], then: [sketch] })
+  expect timers.save() fails TooDeep {}
+}
