@@ -16,7 +16,7 @@
 10. Whatever bytes I load, they're refused, or I get a wheel that keeps all of these rules. Loading never panics or hangs, within these limits:
     - The promise leaves out wide events that contain themselves, which are those whose own fields take over 1,200 bytes. Saving or loading one may stop the game. To reshape one, I keep its wide part in a List or a Box. A narrower one needs up to 1 MiB of stack.
     - My events' own conversions have to end without a panic.
-    - Memory has to last.
+    - Memory has to last. My limit on the capacity doesn't cover what events hold, so I bound that in their types, as README.md shows.
 11. A save that's cut short, lengthened or has any one byte changed is refused.
 12. Today's saves load in every later version of the package.
 13. Listing shows each waiting timer once. Neither listing nor saving changes the wheel.

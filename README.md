@@ -91,12 +91,19 @@ fn main() { come_back(play_and_quit()) }
 - **You can save at any time,** even within a firing or after one has failed. The timer that's firing has left, so it isn't saved.
 - **A bad save** fails with a `BadSave`, which you can show. It's `:damaged` if it isn't a save, or was cut short, lengthened or altered. It's `:newer` if it's in a later version of the format, and `:too_large` if its capacity is above your limit, which is checked before anything is allocated. After those, it's `:unreadable_event` if an event can't be read as your type.
 - **Keep a save that's refused as `:unreadable_event`,** and don't save over it. Another version of your game, such as a later one with a new kind of animal, may load it whole. Keep one that's `:newer` or `:too_large` too.
-- **Give `max_capacity` for any save that a player could have edited.** A loaded wheel has its whole capacity, so a save of 50 bytes can ask for more memory than you have, which ends the program.
+- **Give `max_capacity` for any save that a player could have edited.** A loaded wheel has its whole capacity, so a save of 50 bytes can ask for more memory than you have, which ends the program. The limit doesn't cover what events hold, so bound that too, as shown below.
 - **The checksum doesn't stop cheating.** A player who repairs it can load any farm that keeps the wheel's rules, so don't trust what its events hold, such as an index.
 - **A handle** is written as its number in any of Stet's formats. That may be negative and may need all 64 bits, so don't pass it through a float, as JavaScript's JSON does.
 
 ### Limits on saving and loading
 If saving succeeds, the same game can load that save, and no bytes make loading panic or hang. Both hold within these limits:
+- **Memory has to last, and `max_capacity` doesn't cover what events hold.** One byte of a save can stand for a whole record in a list, with room for all of its optional fields. Without the `where` below, an edited save of 500 KB with one timer takes 2 GB. With it, that save is refused as `:unreadable_event` before its plots are allocated. So give such a bound to each list, map and set in your events.
+  ```stet
+  data Plot { soil: [Int; 512]? }
+  type Plots = List<Plot> where it.size <= 1000
+  data Survey is Bytes { plots: Plots }
+  ```
+  That bounds one event, and every timer may have the largest: 1,000 of these surveys still take 4 GB. To lower that, put a large optional field in a Box, as in `soil: Box<[Int; 512]>?`, so that an absent one takes 8 bytes. And before you load a save, refuse it if it's larger than any that your game writes. Whatever loading takes beyond the wheel itself is in proportion to the save's size, so this also bounds text, and events that contain themselves.
 - **They leave out wide events that contain themselves.** A type is wide if its own fields take over 1,200 bytes, which is 150 Ints, and `stet check` then warns of it (deep-input). Saving or loading such an event may run out of stack and stop the game, and an edited save can nest it more deeply than you ever do. The package can't tell how much stack is left. To reshape one, keep the wide part in a List or a Box, whose contents don't count. A narrower type that contains itself needs up to 1 MiB of stack, so mind the size of a host's threads.
   ```stet
   data WidePlan { grid: [Int; 65536], then: List<WidePlan> }  // This may stop the game.
@@ -161,6 +168,7 @@ The proofs rest on a claim on `Wheel` itself, which every call has to keep: the 
 - **That saving fails just when an event wouldn't load.** Each event is read back on every save. tests/unreadable_events.tests draws farms whose events can't be read in seven different ways.
 - **A save's size.** tests/small_saves.tests checks it as farms grow and shrink, with the widest ticks and numbers, and wheel.tests does the same with worn-out records. test/small_farm.stet checks it at a capacity of twenty million, and after ten million firings, or a billion if you ask.
 - **That a bad save is noticed, and gets the right reason.** tests/saving.tests tries every cut and every change to one byte of a save. tests/edited.tests repairs the checksums, and plays whatever loads. tests/game_versions.tests loads unaltered saves as other types of event, and fails if one is called damaged.
+- **That a bound on an event saves the memory.** test/edited_survey.stet loads the edited survey above, and fails if it takes 100 MB.
 - **That every failure can be exported.** test/exported.sh checks a game for each language, and calls it from Python.
 - **Constant time.** The proof counts links, and wouldn't notice some other loop, such as a search of the records. test/constant_time.stet fails if scheduling and cancelling are 20 times slower among a million timers on one tick than among a thousand, whether that tick is distant, cascaded or half fired.
 - **That scheduling doesn't panic** until the handles run out, which takes at least 9 × 10^17 timers (serials.tests and test/one_record.stet). Running out is checked at run time. A save that says it has used more than that is refused, so an edited one can't bring the panic near.

@@ -57,7 +57,8 @@ fn write_event<T: Owned + Bytes<Anywhere>>(event: T, edit save: List<u8>)
 }
 
 // Makes a wheel from a save. It owns the handles that were given out before the save. One whose
-// capacity is above `max_capacity` is refused before anything is allocated.
+// capacity is above `max_capacity` is refused before anything is allocated. That limit doesn't
+// cover what events hold. README.md says how to bound that, and which types are too wide to load.
 pub fn Wheel.load<T: Owned + Bytes<Anywhere>>(
   save: [u8],
   max_capacity: Int = Int.max_value(),
