@@ -1,7 +1,7 @@
 # Notes
 
 ## Open questions
-1. **Should `load` have a limit when a game gives none?** Today it has none. A save of under 100 bytes can now give any capacity, so an edited one can ask for over 100 GB, and Stet ends a program that runs out of memory. A default limit would refuse some real saves, so README.md tells games to give their own.
+None.
 
 ## Rules that must always hold
 1. A timer that I haven't cancelled fires exactly once, on its due tick, however far away that is and however I step the clock.
@@ -23,7 +23,7 @@
 14. A small farm makes a small save, however much room its wheel has. If I've never had more than N timers at once, and my events are a kind and a 32-bit number, it takes at most 200 + 50 × N bytes, even after a billion firings.
 15. A loaded wheel has all the room that the original had.
 16. If saving succeeds, the same game can load that save, within README.md's limits. If an event can be written and not read back, saving fails with a reason that I can show, and the wheel is as it was.
-17. A save that nobody has altered is never called damaged, whichever version of my game wrote it. If my game can't read one of its events, it's refused with a reason of its own.
+17. A save that nobody has altered is never called damaged, whichever version of my game wrote it. If my game can't read one of its events, it's refused with a reason of its own. A reader or writer that I write by hand has to treat each event as one value.
 18. Every reason that the package gives can be exported to another language.
 
 ## Other rules
@@ -32,7 +32,7 @@
 - A wheel's capacity is at most 2^32 - 1, since its links have 32 bits.
 - A wheel never repeats a handle, so it panics if it runs out of them. That takes at least 9 × 10^17 timers, which is 290 years at one every 10 ns.
 - A loaded wheel goes on from its save's count of handles. Even if the save was edited, it has at least 2 × 10^16 left.
-- A save that says it has used more than 9 × 10^17 handles is refused as damaged, even if it came from a wheel that was edited to just below that and then played.
+- A save that says it has used more than 9 × 10^17 handles is refused as damaged, even if it came from a wheel that was edited to just below that and then played. Saving doesn't warn of it, so that's an exception to rules 16 and 17.
 - Saves are written in version 2 of the format, which the package's earlier versions refuse as newer.
 - A save with a wrong checksum is refused as damaged, whatever version or capacity it gives. Otherwise newer comes before too large, and that before an unreadable event or any other damage.
 - Loading stops at the first fault that it meets. So an edited save with a repaired checksum may be refused for an unreadable event though it's damaged too, and it is if an event is missing or garbled.

@@ -35,7 +35,7 @@ demo/main.stet is a longer example. To try it, `stet build demo/main.stet -o tmp
 | `fire_next(until)` | Does the same one timer at a time, for a loop of your own. It returns none once the clock has reached `until`. |
 | `waiting()` | Lists each waiting timer once, in no particular order, with its `handle`, `due` and `event`: `for timer in timers.waiting() { … }`. It borrows the events, and takes time in proportion to the capacity. |
 | `save()` | Returns the wheel as bytes, or fails with `UnreadableEvent` or `TooDeep`. |
-| `Wheel<T>.load(save, max_capacity)` | Makes a wheel from those bytes, or fails with `:damaged`, `:newer`, `:too_large` or `:unreadable_event`. The limit is optional. |
+| `Wheel<T>.load(save, max_capacity)` | Makes a wheel from those bytes, or fails with `:damaged`, `:newer`, `:too_large` or `:unreadable_event`. There's no limit unless you give one. |
 | `handle.to_int()`, `Handle.from_int(number)` | Turn a handle into a number and back. A number that isn't a waiting timer's gives none, or a handle that finds nothing. |
 | `now`, `size`, `capacity()`, `is_full()` | The clock, the number of waiting timers, and the room for them. |
 
@@ -85,7 +85,7 @@ fn come_back(stored: [u8]) {
 fn main() { come_back(play_and_quit()) }
 ```
 
-- **A save's size follows the farm,** and not the capacity. If a wheel has never had more than N timers at once, and its events are a kind and a 32-bit number, it saves in at most 200 + 50 × N bytes. Larger events add their own size. An empty farm takes about 50 bytes, 100 timers about 3 KB, and a million about 26 MB.
+- **A save's size follows the farm,** and not the capacity. If a wheel has never had more than N timers at once, and its events are a kind and a 32-bit number, it saves in at most 200 + 50 × N bytes. Larger events add their own size, and those that share a `Frozen` value each save a copy. An empty farm takes about 50 bytes, 100 timers about 3 KB, and a million about 26 MB.
 - **Events** of your own type need a line for `Bytes`, but only if you save them. They can hold numbers, text, handles, and records, variants and lists of those. A type that contains itself mustn't be wide (see the limits below).
 - **Saving fails if an event wouldn't load,** with a reason that you can show. The wheel is left as it was, so keep your last good save, and try again once that timer has fired or been cancelled. The reason is `TooDeep` if the event's type contains itself, and it's nested beyond the 256 levels that Stet can read. Otherwise it's `UnreadableEvent`, as for a `json.Tree` of over 100 levels, or a value that your own `from_stand_in` refuses. To find that out, saving reads each event back. It doesn't compare the two, so what your conversion leaves out is lost.
 - **You can save at any time,** even within a firing or after one has failed. The timer that's firing has left, so it isn't saved.
@@ -96,20 +96,22 @@ fn main() { come_back(play_and_quit()) }
 - **A handle** is written as its number in any of Stet's formats. That may be negative and may need all 64 bits, so don't pass it through a float, as JavaScript's JSON does.
 
 ### Limits on saving and loading
-If saving succeeds, the same game can load that save, and no bytes make loading panic or hang. Both hold within these limits:
+If saving succeeds, the same game can load that save, no version of it calls that save damaged, and no bytes make loading panic or hang. Those hold within these limits:
 - **Memory has to last, and `max_capacity` doesn't cover what events hold.** One byte of a save can stand for a whole record in a list, with room for all of its optional fields. Without the `where` below, an edited save of 500 KB with one timer takes 2 GB. With it, that save is refused as `:unreadable_event` before its plots are allocated. So give such a bound to each list, map and set in your events.
   ```stet
   data Plot { soil: [Int; 512]? }
   type Plots = List<Plot> where it.size <= 1000
   data Survey is Bytes { plots: Plots }
   ```
-  That bounds one event, and every timer may have the largest: 1,000 of these surveys still take 4 GB. To lower that, put a large optional field in a Box, as in `soil: Box<[Int; 512]>?`, so that an absent one takes 8 bytes. And before you load a save, refuse it if it's larger than any that your game writes. Whatever loading takes beyond the wheel itself is in proportion to the save's size, so this also bounds text, and events that contain themselves.
-- **They leave out wide events that contain themselves.** A type is wide if its own fields take over 1,200 bytes, which is 150 Ints, and `stet check` then warns of it (deep-input). Saving or loading such an event may run out of stack and stop the game, and an edited save can nest it more deeply than you ever do. The package can't tell how much stack is left. To reshape one, keep the wide part in a List or a Box, whose contents don't count. A narrower type that contains itself needs up to 1 MiB of stack, so mind the size of a host's threads.
+  That bounds one event, and every timer may have the largest: 1,000 of these surveys still take 4 GB. To lower that, put a large optional field in a Box, as in `soil: Box<[Int; 512]>?`, so that an absent one takes 8 bytes. And before you load a save, refuse it if it's larger than any that your game writes. Apart from the wheel itself and what your own conversions build, loading takes memory in proportion to the save's size, so this also bounds text, and events that contain themselves.
+- **Wide events that contain themselves are left out.** A type is wide if its own fields take over 1,200 bytes, which is 150 Ints, and `stet check` then warns of it (deep-input). Saving or loading such an event may run out of stack and stop the game, and an edited save can nest it more deeply than you ever do. The package can't tell how much stack is left. To reshape one, keep the wide part in a List or a Box, whose contents don't count. A narrower type that contains itself needs up to 1 MiB of stack, so mind the size of a host's threads.
   ```stet
   data WidePlan { grid: [Int; 65536], then: List<WidePlan> }  // This may stop the game.
   data Plan { grid: List<Int>, then: List<Plan> }             // This saves and loads.
   ```
 - **Your own conversions have to end without a panic.** Loading runs any `where`, `from_stand_in`, `read` or `upgrade` of your events, and saving runs them too as it reads each event back.
+- **A `put_to` or `get_from` that you write by hand has to write or read one whole value.** A save doesn't mark where an event ends, so bytes that one version writes and another leaves unread look like damage.
+- **A wheel that has used more than 9 × 10^17 handles still saves, but that save is refused as damaged.** Getting there takes 290 years of play, or a save that was edited to just below it.
 
 ## How it works, and how fast
 There are seven wheels, one for each ten bits of a tick. A timer waits in the finest wheel that reaches as far as its delay, and cascades into a finer one when the clock gets to its slot. Most of the time goes to cache misses, so the design overlaps or avoids them:
