@@ -1,7 +1,8 @@
 # Notes
 
 ## Open questions
-None.
+1. **Should saving fail once a wheel has used more than 9 × 10^17 handles?** Today it saves, and that save is refused as damaged. That was settled before rules 16 and 17, so I've kept it as one of README.md's limits. It takes 290 years of play, or an edited save. Failing instead would take one more reason for saving.
+2. **Does rule 7 cover dropping an event that contains itself?** Stet may allocate to free a deeply nested value, and scheduling drops an event that it refuses. README.md says so.
 
 ## Rules that must always hold
 1. A timer that I haven't cancelled fires exactly once, on its due tick, however far away that is and however I step the clock.

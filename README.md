@@ -45,7 +45,7 @@ demo/main.stet is a longer example. To try it, `stet build demo/main.stet -o tmp
 - **A timer that's firing** has already left the wheel. Its record is free for a new timer, and its handle finds nothing.
 - **A handle** belongs to the wheel that it came from. In another wheel it may match some other timer, and a copy counts as another wheel. A loaded wheel owns just the handles that were given out before its save, and those that it gives out itself. So if you replace a wheel or go back to a save, do the same with its handles.
 - **A refused event is dropped.** If yours can't be copied, check `is_full()` and the tick first.
-- **Every failure can be exported** to another language. Your `export fn` lists `Refusal` for scheduling, `TooDeep | UnreadableEvent` for saving and `BadSave` for loading, as in hosts/farm.stet.
+- **Every failure can be exported** to another language. Your `export fn` lists `Refusal` for scheduling, `TooDeep | UnreadableEvent` for saving and `BadSave` for loading, as in hosts/farm.stet.in.
 
 ## Saving a game
 A loaded wheel plays on exactly as the original would have, with the same firings in the same order, and the same new handles.
@@ -159,7 +159,7 @@ Saving and listing only borrow the wheel, so the compiler doesn't let them chang
 The proofs rest on a claim on `Wheel` itself, which every call has to keep: the linked lists are sound, and each timer waits where the clock will find it on its due tick.
 
 ### Where the proofs stop
-- They're for Int events, and most are made again for the event types in demo/, bench/ and test/. The code never looks inside an event. Text, optional events and those that can't be copied are only tested.
+- They're for Int events, and most are made again for the event types in demo/, bench/ and test/. The code never looks inside an event. Text, optional events and those that can't be copied are only tested. So are events that contain themselves, and Stet may allocate to drop a deeply nested one, as it does when scheduling is refused.
 - `advance_to` is proved for this package's closures, and not for yours. But the one in proved.stet stands for any firing, since it schedules, cancels, advances and fails in any order. An advance isn't proved to end, since a firing can keep adding timers. A closure that replaces the whole wheel isn't covered.
 - They say nothing about a handle that's used in another wheel.
 - They don't say that saving ends without a panic, or that any save loads.

@@ -1,4 +1,4 @@
-"""Calls farm.stet from Python. test/exported.sh builds it, and runs this."""
+"""Calls farm.stet.in from Python. test/exported.sh builds it, and runs this."""
 
 import unittest
 

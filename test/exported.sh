@@ -1,5 +1,5 @@
 #!/bin/sh
-# Checks that hosts/farm.stet can be exported to each language, and that the package's failures
+# Checks that hosts/farm.stet.in can be exported to each language, and that the package's failures
 # arrive in Python.
 set -eu
 
@@ -11,7 +11,7 @@ cd "$game"
 # Code in this project may export its private modules' types, so the game needs a project of its own.
 stet new . package empty --name farm
 stet add "$package" farm/wheel
-sed 's|^import wheel|import farm/wheel|' "$package/hosts/farm.stet" > farm.stet
+cp "$package/hosts/farm.stet.in" farm.stet
 
 stet check --lib python,rust,c,js,wasm,go,swift,kotlin
 stet build --lib python farm.stet -o dist

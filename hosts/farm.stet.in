@@ -1,10 +1,12 @@
 // A tiny game that's built as a library for other languages. It makes each of the package's calls
 // that can fail, and passes the failure on. An export has to list its failures, so a new one can't
 // be missed here.
+//
+// test/exported.sh copies this into a project of its own, as farm.stet.
 
 import bytes { Bytes }
 import json
-import wheel { BadSave, Refusal, UnreadableEvent, Wheel }
+import farm/wheel { BadSave, Refusal, UnreadableEvent, Wheel }
 
 const capacity = 10
 
