@@ -33,6 +33,24 @@ test "a save with a goat only loads in the earlier game once the goat has gone" 
   expect fire_all(edit earlier, 20) == [(5, :wheat)]
 }
 
+// This earlier game keeps the events that it doesn't know.
+type Tolerant = wheat | hen | other(bytes.Unknown)
+
+Tolerant is Bytes { is_saved = true }
+
+test "a goat and its handle come through an earlier game that keeps unknown events" {
+  var later = Wheel<Later>.new(10)
+  later.schedule_at(5, :wheat)
+  goat = later.schedule_at(9, :goat)
+
+  var earlier = Wheel<Tolerant>.load(later.save(), 10)
+  expect fire_all(edit earlier, 6) is [(5, :wheat)]
+
+  later = Wheel<Later>.load(earlier.save(), 10)
+  expect later.size == 1 and later.due_tick(goat) == 9
+  expect fire_all(edit later, 20) == [(9, :goat)]
+}
+
 fn sealed(unsealed: [u8]) -> List<u8> { concat([unsealed, crc.crc32(0, unsealed).le_bytes()]) }
 
 test "too large and newer come before an event that can't be read" {
@@ -64,6 +82,15 @@ test "a byte after the last event is damage, even with the checksum repaired" {
     lengthened = sealed(concat([save[..save.size - 4], [u8(byte)]]))
     expect Wheel<Later>.load(lengthened, 10) fails :damaged
   }
+}
+
+test "a save without its last event is damaged, or unreadable once the checksum is repaired" {
+  var timers = Wheel<Text>.new(10)
+  timers.schedule_at(5, "wheat")
+  save = timers.save()
+  cut = try save[..save.size - 4].strip_suffix(bytes.encode<Text>("wheat"))
+  expect Wheel<Text>.load(cut, 10) fails :damaged
+  expect Wheel<Text>.load(sealed(cut), 10) fails :unreadable_event
 }
 
 // This version's cases have the same names, and hold more.

@@ -115,6 +115,32 @@ test "a wheel with no room can be saved on the last tick" {
   }
 }
 
+test "a loaded wheel gives the first reason that it has to refuse a timer" {
+  var timers = Wheel<Text>.new(1, now: 50)
+  timers.schedule_at(60, "wheat")
+  var loaded = Wheel<Text>.load(timers.save(), 10)
+  expect loaded.schedule_at(49, "hen") fails :in_the_past
+  expect loaded.schedule_after(Int.max_value() - 49, "hen") fails :beyond_last_tick
+  expect loaded.schedule_after(Int.max_value() - 50, "hen") fails :full
+  expect fire_all(edit loaded, Int.max_value()) == [(60, "wheat")]
+}
+
+data Storm {}
+
+test "a save after a failed firing has the timer which that firing added" {
+  var timers = Wheel<Text>.new(10)
+  timers.schedule_at(5, "wheat")
+  timers.schedule_at(9, "goat")
+  expect timers.advance_to(20, (edit farm, _) => {
+    farm.schedule_after(0, "hen")
+    fail Storm {}
+  }) fails Storm {}
+
+  var loaded = Wheel<Text>.load(timers.save(), 10)
+  expect loaded.now == 5 and loaded.size == 2
+  expect fire_all(edit loaded, 20) == [(5, "hen"), (9, "goat")]
+}
+
 test "a save that's cut short, lengthened or changed in any one byte is damaged" {
   var save = small_farm().0
   for at in 0..save.size {
@@ -172,6 +198,27 @@ test "any plain data comes back from a save" {
   expect_comes_back<Int?>(none)
   expect_comes_back(Bell {})
   expect_comes_back(Harvest { field: "blé", weights: [0.5, -2.0], weather: [:wheat], buyer: none })
+}
+
+data Plot is Bytes { soil: Box<[Int; 512]>? }
+
+test "a large optional field comes back from its box" {
+  var timers = Wheel<Plot>.new(10)
+  timers.schedule_at(5, Plot { soil: Box.of([7; 512]) })
+  timers.schedule_at(9, Plot { soil: none })
+  var loaded = Wheel<Plot>.load(timers.save(), 10)
+  expect fire_all(edit loaded, 20)
+    == [(5, Plot { soil: Box.of([7; 512]) }), (9, Plot { soil: none })]
+}
+
+test "events that share a frozen text each save a copy of it" {
+  text = Frozen.of("a".repeat(5000))
+  var timers = Wheel<Frozen<Text>>.new(10)
+  for due in 0..10 { timers.schedule_at(due, text) }
+  save = timers.save()
+  expect 50_000 <= save.size <= 51_000
+  var loaded = Wheel<Frozen<Text>>.load(save, 10)
+  expect fire_all(edit loaded, 20) == List.filled_by(10, due => (due, text))
 }
 
 type Chore = milk | all_of(List<Chore>)

@@ -108,6 +108,16 @@ Hen is StandIn {
   fn from_stand_in(take name: Text) -> Hen? { Hen { name, age: 0 } }
 }
 
+fn flock_of_ada(age: Int) -> Event { :flock(Set.of([Hen { name: "Ada", age }])) }
+
+test "what an event's conversion leaves out is lost from the save, and not from the original" {
+  var timers = Wheel<Event>.new(10)
+  timers.schedule_at(5, flock_of_ada(age: 3))
+  var loaded = Wheel<Event>.load(timers.save(), 10)
+  expect fire_all(edit loaded, 20) == [(5, flock_of_ada(age: 0))]
+  expect fire_all(edit timers, 20) == [(5, flock_of_ada(age: 3))]
+}
+
 // The room isn't written, so a sack that holds more than the default breaks its rule when it's
 // read.
 data Sack { grain: Int, room: Int = 10 } where grain <= room
