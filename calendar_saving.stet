@@ -56,11 +56,10 @@ pub fn Calendar.without_timers(last_index: u32, saved: SavedCalendar, now: Tick)
       and every index in 0..=last_index { not calendar.is_waiting(index) }
   }
 
-  distant_dues: List<Tick> = List.filled(Int(last_index) + 1, 0)
-  lists = try Lists<T>.with_free(last_index, saved.records)
+  empty = Calendar<T>.new(last_index, now)
+  lists = try empty.lists.with_free(saved.records)
   proof look_at_home(lists, no_record)
-  turns = saved.turns
-  Calendar { lists, dues: proof_only(distant_dues), distant_dues, stops: Stops.new(), turns }
+  Calendar { ..empty, lists, turns: saved.turns }
 }
 
 // Whether there's a record for a saved timer, and the clock would find it on its due tick.

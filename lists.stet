@@ -114,23 +114,25 @@ pub fn Lists.last_used(self) -> u32 {
   no_record
 }
 
-// Makes empty lists, and free records whose indexes go up to `last_index`. The saved ones will be
-// acquired in the order that they're given, and then the unused ones. Returns none unless the saved
-// ones have each index from 1 to their count.
-pub fn Lists.with_free(last_index: u32, saved: [SavedRecord]) -> Lists<T>? {
-  require saved.size <= last_index
+// Gives the records of a new `Lists` their saved generations, and links them so that the saved ones
+// will be acquired in the order that they're given, and then the unused ones. Returns none unless
+// the saved ones have each index from 1 to their count.
+pub fn Lists.with_free(take self, saved: [SavedRecord]) -> Lists<T>? {
+  require saved.size < @records.size
+  proved require every index in 1..@records.size { @homes()[index] == free_list }
   claim never panics
   claim if result is some(lists) {
-    lists.records.size == last_index + 1
-      and lists.draining == this_round
+    lists.records.size == old @records.size
+      and lists.draining == old @draining
       and every index in 1..lists.records.size { lists.homes()[index] == free_list }
   }
 
-  var records = List.filled_by(Int(last_index) + 1, _ => Record<T>.free(next: no_record))
+  last_index = @records.size - 1
+  var records = take @records
   var is_missing = List.filled(records.size, true), first_free = no_record
   is_missing[no_record] = false
   spec var model = all_nowhere(records.size, free_list + 1)
-  for at in reverse 0..Int(last_index) {
+  for at in reverse 0..last_index {
     invariant records.size == last_index + 1 and is_missing.size == records.size
     invariant model.is_sound() and model.homes.size == records.size
     invariant model.heads.size == free_list + 1 and model.heads[free_list] == first_free
@@ -155,14 +157,7 @@ pub fn Lists.with_free(last_index: u32, saved: [SavedRecord]) -> Lists<T>? {
     spec model = model.with_first(free_list, index)
   }
 
-  Lists {
-    records,
-    first_free,
-    heads: Box.of([no_record; list_count]),
-    gap: Gap {},
-    draining: proof_only(this_round),
-    model: proof_only(model),
-  }
+  Lists { ..self, records, first_free, model: proof_only(model) }
 }
 
 // Returns the first record of a list, or `no_record` if it's empty.
