@@ -75,22 +75,37 @@ pub inline fn Calendar.add(
 
   claim @lists.free_count() == (old @lists).free_count() - 1
 
-  spec before = self
-  index = @lists.acquire(event)
-  delay = due - now
-  if delay >= distant_delay { @distant_dues[index] = due }
-  @lists.stamp(index, due, delay >= distant_delay, generation)
-  @dues = proof_only(@dues.with_item_at(index, due))
-  proof {
-    look_at_home(before.lists, index)
-    stays_sound(before, self, now, wheel_count)
-  }
-
-  @link(index, slot_for(due, delay), proof_only(now), proof_only(wheel_count))
+  index = @fill_record(now, due, generation, event)
+  proof arrives_in_time(due, now, wheel_count)
+  @link(index, slot_for(due, due - now), proof_only(now), proof_only(wheel_count))
   index
 }
 
-// Puts a timer at the front of one of its slot's lists.
+// Writes a timer in the first free record, and returns that. It's in no list until it's linked.
+inline fn Calendar.fill_record(
+  edit self,
+  now: Tick,
+  due: Tick,
+  generation: Generation,
+  take event: T,
+) -> u32 {
+  proved require @is_ready(now), now <= due, not @lists.is_full()
+  claim @is_sound(now, wheel_count) and @is_stamped(result, now)
+
+  index = @lists.acquire(event)
+  is_distant = due - now >= distant_delay
+  if is_distant { @distant_dues[index] = due }
+  @lists.stamp(index, due, is_distant, generation)
+  @dues = proof_only(@dues.with_item_at(index, due))
+  proof {
+    look_at_home(old @lists, index)
+    stays_sound(old self, self, now, wheel_count)
+  }
+
+  index
+}
+
+// Puts a timer at the front of one of a slot's lists.
 inline fn Calendar.link(
   edit self,
   index: u32,
@@ -99,8 +114,7 @@ inline fn Calendar.link(
   pending: ProofOnly<Int>,
 ) {
   proved require @is_sound(now, pending), @lists.is_in(index, nowhere), @is_stamped(index, now)
-  proved require slot == slot_for(@dues[index], @dues[index] - now),
-    level_for(@dues[index] - now) < pending
+  proved require @would_find(index, slot, now, pending)
   claim never panics
   claim @is_sound(now, pending)
   claim @lists.has_moved(old @lists, index, list_at(slot, lane_for(index)))
@@ -110,7 +124,7 @@ inline fn Calendar.link(
   spec before = self
   @lists.push(list_at(slot, lane_for(index)), index)
   @stops.add(slot)
-  proof linking_is_sound(before, self, index, now, pending)
+  proof linking_is_sound(before, self, index, slot, now, pending)
 }
 
 // Frees a waiting timer's record, and returns its event.
@@ -382,6 +396,9 @@ inline fn Calendar.move_down(edit self, list: ListNumber, level: Level, now: Tic
     slot_for(due, due - now)
   }
 
+  // A timer goes just where it would if it were scheduled now.
+  prove slot == slot_for(@dues[index], @dues[index] - now)
+  proof arrives_in_time(@dues[index], now, level)
   @link(index, slot, proof_only(now), proof_only(level))
 }
 

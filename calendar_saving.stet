@@ -75,7 +75,8 @@ fn is_turn_left(turns: u64, lane: Lane) -> Bool {
   ((turns | (turns >> lane_count)) >> lane) & 1 != 0
 }
 
-// Puts a saved timer in the first free record, which keeps its generation, and returns that.
+// Puts a saved timer in the first free record, and returns that. Unlike `add`, it keeps the
+// record's generation, and takes the timer's place from the save and not from its delay.
 pub fn Calendar.put_back(edit self, timer: SavedTimer, now: Tick, take event: T) -> u32 {
   proved require @is_ready(now), @can_put_back(timer, now)
   claim never panics
@@ -87,23 +88,21 @@ pub fn Calendar.put_back(edit self, timer: SavedTimer, now: Tick, take event: T)
   }
 
   SavedTimer { due, place } = timer
-  prove now <= due by {
-    if place != this_round {
-      waits_in_time(place, due, now)
-      is_due_within(due, place / slots_per_wheel)
-    }
+  proof if place != this_round {
+    waits_in_time(place, due, now)
+    is_due_within(due, place / slots_per_wheel)
   }
 
-  index = @lists.acquire(event)
-  is_distant = due - now >= distant_delay
-  if is_distant { @distant_dues[index] = due }
-  @lists.stamp(index, due, is_distant, @lists.records[index].stamp.generation())
-  @dues = proof_only(@dues.with_item_at(index, due))
-  proof stays_sound(old self, self, now, wheel_count)
+  generation = @lists.records[@lists.first_free].stamp.generation()
+  index = @fill_record(now, due, generation, event)
+  if place == this_round {
+    // The round has no stop. Its lanes' turns were loaded with the calendar.
+    spec unlinked = self
+    @lists.push(list_at(this_round, lane_for(index)), index)
+    proof linking_is_sound(unlinked, self, index, this_round, now, wheel_count)
+  } else {
+    @link(index, place, proof_only(now), proof_only(wheel_count))
+  }
 
-  spec unlinked = self
-  @lists.push(list_at(place, lane_for(index)), index)
-  if place != this_round { @stops.add(place) }
-  proof putting_back_is_sound(unlinked, self, index, place, now)
   index
 }

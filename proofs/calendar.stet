@@ -31,6 +31,16 @@ spec fn Calendar.is_placed(self, index: Int, now: Tick, pending: Int) -> Bool {
     }
 }
 
+// Whether the clock would find a record's timer in time, if it were linked into a place.
+spec fn Calendar.would_find(self, index: u32, place: Place, now: Tick, pending: Int) -> Bool {
+  require index < @dues.size
+
+  due = @dues[index]
+  if place == this_round { return due == now and has_turn(@turns, lane_for(index)) }
+  level = place / slots_per_wheel
+  place == slot_at(due, level) and arrival(place, now, pending) == rounded_down(due, level)
+}
+
 spec fn Calendar.is_stamped(self, index: Int, now: Tick) -> Bool {
   require 0 <= index < @dues.size
 
@@ -125,46 +135,12 @@ proof fn linking_is_sound<T: Owned>(
   before: Calendar<T>,
   after: Calendar<T>,
   index: u32,
+  place: Place,
   now: Tick,
   pending: Int,
 ) {
   require before.is_sound(now, pending), index < before.dues.size, before.is_stamped(index, now)
-
-  spec due = before.dues[index]
-  spec slot = slot_for(due, due - now)
-
-  require level_for(due - now) < pending
-  require after.lists.has_moved(before.lists, index, list_at(slot, lane_for(index)))
-  require after.lists.has_same_stamps(before.lists)
-  require after.dues == before.dues,
-    after.distant_dues == before.distant_dues,
-    after.turns == before.turns
-  require every other: Slot {
-    after.stops.has(other) == (other == slot or before.stops.has(other))
-  }
-
-  require after.stops.quiet_until
-    == if before.stops.has(slot) { before.stops.quiet_until } else { 0 }
-
-  claim after.is_sound(now, pending)
-
-  arrives_in_time(due, now, pending)
-  is_due_within(due, level_for(due - now))
-  prove slot / slots_per_wheel == level_for(due - now)
-  prove list_at(slot, lane_for(index)) / lane_count == slot
-  prove after.is_placed(index, now, pending)
-
-  prove after.are_placed(now, pending) by { unfold before.are_placed(now, pending) }
-}
-
-proof fn putting_back_is_sound<T: Owned>(
-  before: Calendar<T>,
-  after: Calendar<T>,
-  index: u32,
-  place: Place,
-  now: Tick,
-) {
-  require before.is_sound(now, wheel_count), index < before.dues.size, before.is_stamped(index, now)
+  require before.would_find(index, place, now, pending)
   require after.lists.has_moved(before.lists, index, list_at(place, lane_for(index)))
   require after.lists.has_same_stamps(before.lists)
   require after.dues == before.dues,
@@ -177,20 +153,13 @@ proof fn putting_back_is_sound<T: Owned>(
   require after.stops.quiet_until
     == if place == this_round or before.stops.has(place) { before.stops.quiet_until } else { 0 }
 
-  spec due = before.dues[index]
+  claim after.is_sound(now, pending)
 
-  require if place == this_round {
-    due == now and has_turn(before.turns, lane_for(index))
-  } else {
-    may_wait_in(place, due, now)
-  }
-
-  claim after.is_sound(now, wheel_count)
-
-  if place != this_round { waits_in_time(place, due, now) }
+  if place != this_round { is_due_within(before.dues[index], place / slots_per_wheel) }
 
   prove list_at(place, lane_for(index)) / lane_count == place
-  prove after.are_placed(now, wheel_count) by { unfold before.are_placed(now, wheel_count) }
+  prove after.is_placed(index, now, pending)
+  prove after.are_placed(now, pending) by { unfold before.are_placed(now, pending) }
 }
 
 // Once every turn has been taken, the clock can move as far as it likes without passing a stop.
