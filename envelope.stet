@@ -5,7 +5,6 @@
 // version and the checksum where they are, so that this one can tell their saves from damaged ones.
 
 import crc
-import ./wheel { BadSave }
 
 const signature = "WHEL"
 const version: u32 = 2
@@ -14,6 +13,9 @@ const version_at = 4
 const capacity_at = 8
 const contents_at = 12
 const checksum_size = 4
+
+// Why a save's contents aren't worth reading.
+pub type BadEnvelope = damaged | newer | too_large
 
 // Returns the start of a save. The caller appends the contents, and then seals it.
 pub fn begin(capacity: u32) -> List<u8> {
@@ -31,7 +33,7 @@ pub fn seal(take save: List<u8>) -> List<u8> {
 }
 
 // Returns a save's version, capacity and contents.
-pub fn open(save: [u8], max_capacity: Int) -> (u32, u32, [u8]) fails BadSave {
+pub fn open(save: [u8], max_capacity: Int) -> (u32, u32, [u8]) fails BadEnvelope {
   claim never allocates
   claim if succeeds { result.1 <= max_capacity and has_capacity(save, result.1) }
 

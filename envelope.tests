@@ -20,12 +20,3 @@ test "a good checksum doesn't make something a save" {
   expect open(seal(concat(["FARM", begin(3)[4..]])), 3) fails :damaged
   expect open(seal(concat(["WHEL", u32(0).le_bytes(), u32(3).le_bytes()])), 3) fails :damaged
 }
-
-test "a bad save says why" {
-  expect BadSave.all.map(reason => "{reason}") == [
-    "the save is damaged, or isn't a timing wheel's",
-    "the save is from a newer version",
-    "the saved wheel's capacity is above the limit",
-    "an event in the save can't be read as this game's type",
-  ]
-}

@@ -66,7 +66,14 @@ pub fn Wheel.load<T: Owned + Bytes<Anywhere>>(
   claim if succeeds { result.capacity() <= max_capacity }
   claim if succeeds { envelope.has_capacity(save, result.capacity()) }
 
-  (version, capacity, contents) = envelope.open(save, max_capacity)
+  (version, capacity, contents) = envelope.open(save, max_capacity) catch reason {
+    match reason {
+      :damaged => fail :damaged
+      :newer => fail :newer
+      :too_large => fail :too_large
+    }
+  }
+
   Wheel<T>.from_contents(version, capacity, contents)
 }
 

@@ -1,7 +1,7 @@
 // A wheel that's saved and loaded plays on as if it hadn't been.
 
 import bytes { Anywhere, Bytes }
-import wheel { Handle, Wheel }
+import wheel { BadSave, Handle, Wheel }
 
 // Fires all that's due by `until`, and lists each event after the tick that it fired on.
 pub fn fire_all<T: Owned>(edit timers: Wheel<T>, until: Int) -> List<(Int, T)> {
@@ -159,6 +159,15 @@ test "a save is too large only if its capacity is above the limit" {
   save = small_farm().0
   expect Wheel<Text>.load(save, max_capacity: each(2, 0, -1)) fails :too_large
   expect Wheel<Text>.load(save, max_capacity: 3).size == 2
+}
+
+test "a bad save says why" {
+  expect BadSave.all.map(reason => "{reason}") == [
+    "the save is damaged, or isn't a timing wheel's",
+    "the save is from a newer version",
+    "the saved wheel's capacity is above the limit",
+    "an event in the save can't be read as this game's type",
+  ]
 }
 
 test "a timer can be saved at any stage of its cascade" {
