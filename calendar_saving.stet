@@ -75,13 +75,13 @@ fn is_turn_left(turns: u64, lane: Lane) -> Bool {
   ((turns | (turns >> lane_count)) >> lane) & 1 != 0
 }
 
-// Puts a saved timer in the first free record, and returns that. Unlike `add`, it keeps the
-// record's generation, and takes the timer's place from the save and not from its delay.
-pub fn Calendar.put_back(edit self, timer: SavedTimer, now: Tick, take event: T) -> u32 {
+// Puts a saved timer in the first free record. Unlike `add`, it keeps the record's generation, and
+// takes the timer's place from the save and not from its delay.
+pub fn Calendar.put_back(edit self, timer: SavedTimer, now: Tick, take event: T) {
   proved require @is_ready(now), @can_put_back(timer, now)
   claim never panics
-  claim @is_ready(now) and result < @dues.size
-  claim @lists.has_same_events(old @lists, result)
+  claim @is_ready(now) and old @lists.first_free < @dues.size
+  claim @lists.has_same_events(old @lists, old @lists.first_free)
   claim @lists.free_count() == (old @lists).free_count() - 1
   claim every index in 0..@dues.size {
     @lists.records[index].stamp.generation() == old @lists.records[index].stamp.generation()
@@ -103,6 +103,4 @@ pub fn Calendar.put_back(edit self, timer: SavedTimer, now: Tick, take event: T)
   } else {
     @link(index, place, proof_only(now), proof_only(wheel_count))
   }
-
-  index
 }

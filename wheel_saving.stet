@@ -87,34 +87,52 @@ fn Wheel.from_contents<T: Owned + Bytes<Anywhere>>(
 
   var at = 0
   saved = bytes.try_decode_at<SavedWheel>(contents, edit at) else fail :damaged
-  if saved.calendar.records.size > capacity { fail :damaged }
+  if not is_record_count_right(version, capacity, saved.calendar.records.size) { fail :damaged }
 
-  // Version 1 only differs in having every record, even those that were never used.
-  if version == 1 and saved.calendar.records.size < capacity { fail :damaged }
-
-  now = saved.now
-  serials = Serials.restore(capacity, saved.serials) else fail :damaged
-  var calendar = Calendar<T>.without_timers(capacity, saved.calendar, now) else fail :damaged
-  for count, timer in saved.calendar.timers {
-    invariant calendar.is_ready(now) and calendar.lists.records.size == capacity + 1
-    invariant count + calendar.lists.free_count() == capacity
-    invariant every index: u32 {
-      if calendar.is_waiting(index)
-          and calendar.lists.records[index].stamp.generation() == worn_out {
-        serials.is_numbered(index)
-      }
-    }
+  var wheel = Wheel<T>.without_timers(capacity, saved) else fail :damaged
+  for timer in saved.calendar.timers {
+    invariant wheel.capacity() == capacity
 
     // The checksum was right, so another version of the game may well have written this event.
     event = bytes.try_decode_at<T>(contents, edit at) else fail :unreadable_event
-    if not calendar.can_put_back(timer, now) { fail :damaged }
-    index = calendar.put_back(timer, now, event)
-
-    // With no number, a worn-out record's timer would have no handle.
-    is_worn_out = calendar.lists.records[index].stamp.generation() == worn_out
-    if is_worn_out and serials.holder(serials.latest_of(index)) != index { fail :damaged }
+    if not wheel.can_put_back(timer) { fail :damaged }
+    wheel.put_back(timer, event)
   }
 
   if at != contents.size { fail :damaged }
-  Wheel { now, size: saved.calendar.timers.size, calendar, serials }
+  wheel
+}
+
+// Whether a save of some version and capacity may have this many records. Version 1 only differs
+// from version 2 in having every record, even those that were never used.
+fn is_record_count_right(version: u32, capacity: u32, record_count: Size) -> Bool {
+  if version == 1 { record_count == capacity } else { record_count <= capacity }
+}
+
+// Makes a saved wheel without its timers, which the caller then puts back in order.
+fn Wheel.without_timers(capacity: u32, saved: SavedWheel) -> Wheel<T>? {
+  require saved.calendar.records.size <= capacity
+  claim if result is some(wheel) { wheel.capacity() == capacity }
+
+  serials = try Serials.restore(capacity, saved.serials)
+  calendar = try Calendar<T>.without_timers(capacity, saved.calendar, saved.now)
+  Wheel { now: saved.now, size: 0, calendar, serials }
+}
+
+// Whether a saved timer would fire on its due tick, and would have a handle.
+fn Wheel.can_put_back(self, timer: SavedTimer) -> Bool {
+  if not @calendar.can_put_back(timer, @now) { return false }
+
+  // A worn-out record's timer only has a handle if the save gave that record a serial number.
+  index = @calendar.lists.first_free
+  @records()[index].stamp.generation() < worn_out
+    or @serials.holder(@serials.latest_of(index)) == index
+}
+
+fn Wheel.put_back(edit self, timer: SavedTimer, take event: T) {
+  proved require @can_put_back(timer)
+  claim @capacity() == (old self).capacity()
+
+  @calendar.put_back(timer, @now, event)
+  @size += 1
 }
