@@ -5,13 +5,8 @@ import ./slots { digit_bits, lane_count, slot_at, this_round, wheel_count }
 import ./tests/edited
 import ./tests/model
 import ./tests/small_saves
-
-// Fires all that's due by `until`, and lists each event after the tick that it fired on.
-fn fire_all<T: Owned>(edit wheel: Wheel<T>, until: Int) -> List<(Int, T)> {
-  var fired = List<(Int, T)>()
-  while wheel.fire_next(until) is some(event) { fired.push((wheel.now, event)) }
-  fired
-}
+import ./tests/support/checksum { with_checksum, without_checksum }
+import ./tests/support/helpers { fire_all }
 
 test "timers fire in the order of their ticks, and only once" {
   var wheel = Wheel<Text>.new(3)
@@ -329,8 +324,7 @@ test "a save can only leave out the last records" {
 test "a save of version 1 can't leave out any record" {
   var save = varied_wheel(20).save()
   save[4] = 1
-  save.truncate(save.size - 4)
-  expect Wheel<Int>.load(envelope.seal(save)) fails :damaged
+  expect Wheel<Int>.load(with_checksum(without_checksum(save))) fails :damaged
 }
 
 test "a timer that's forged into any wheel is refused, or fires on its tick" {

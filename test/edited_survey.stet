@@ -4,9 +4,9 @@
 // It fails unless that save is refused for its event, in under 100 MB.
 
 import bytes { Bytes }
-import crc
 import unix { Process }
 import wheel { Wheel }
+import ../tests/support/checksum { with_checksum, without_checksum }
 
 data Plot { soil: [Int; 512]? }
 type Plots = List<Plot> where it.size <= 1000
@@ -27,13 +27,12 @@ fn edited_save(plot_count: Int) -> List<u8> {
   empty = Survey { plots: [] }
   var timers = Wheel<Survey>.new(2)
   timers.schedule_at(5, empty)
-  var save = timers.save()
-  save.truncate(save.size - 4 - bytes.encode(empty).size)
+  var edited = copy without_checksum(timers.save())
+  edited.truncate(edited.size - bytes.encode(empty).size)
 
   plots = List.filled(plot_count, ForgedPlot { soil: none })
-  bytes.encode_to(ForgedSurvey { plots }, edit save)
-  save.put_le32(crc.crc32(0, save))
-  save
+  bytes.encode_to(ForgedSurvey { plots }, edit edited)
+  with_checksum(edited)
 }
 
 fn is_unreadable(save: [u8]) -> Bool {

@@ -6,6 +6,7 @@
 import bytes { Bytes }
 import random
 import wheel { Handle, Wheel }
+import ../tests/support/checksum { checksum_of }
 
 const thing_count = 1_000_000
 const firing_count = 10_000_000
@@ -64,7 +65,7 @@ fn save_a_million() {
   to_save = best_time(() => check(farm.timers.save() == save, "each save is the same"))
   to_load = best_time(() => check(Wheel<Event>.load(save).is_full(), "each load is full"))
   Console.print("{save.size.with_commas()} bytes, saved in {to_save} and loaded in {to_load}")
-  checksum = save.le32(save.size - 4)
+  checksum = checksum_of(save)
   check(save.size == 25_589_062 and checksum == 6_667_875, "the save has the bytes of version 2")
   check(save.size < 40_000_000, "the save is under 40 MB")
   check(to_save < 1s and to_load < 1s, "saving and loading each take under a second")

@@ -1,13 +1,13 @@
 // Players edit saves and repair their checksums. Such a save has to be refused, or else make a
 // wheel that keeps all of its rules.
 
-import crc
 import random
 import wheel { Handle, Wheel }
+import ./support/checksum { with_checksum, without_checksum }
 
 // Tries small changes to each byte of a save, and taking each out or putting one in before it.
 pub fn try_each_edit(save: [u8]) {
-  unsealed = save[..save.size - 4]
+  unsealed = without_checksum(save)
   var accepted = 0
   for at, byte in unsealed {
     for other in [0, 255, byte +% 1, byte -% 1, byte ^ 4, byte ^ 32] {
@@ -29,7 +29,7 @@ pub fn try_each_edit(save: [u8]) {
 pub fn try_random_edits(save: [u8], seed: u32) {
   var rng = random.new(seed)
   for _ in 0..200 {
-    var edited = copy save[..save.size - 4]
+    var edited = copy without_checksum(save)
     for _ in 0..rng.between(1, 3) { edited[rng.below(edited.size)] = save[rng.below(save.size)] }
     try_edit(edited)
   }
@@ -41,8 +41,7 @@ const max_capacity = 2000
 
 // Gives some bytes their checksum, and returns whether they load.
 fn try_edit(unsealed: [u8]) -> ignorable Bool {
-  save = concat([unsealed, crc.crc32(0, unsealed).le_bytes()])
-  check_rules(Wheel<Int>.load(save, max_capacity) catch _ { return false })
+  check_rules(Wheel<Int>.load(with_checksum(unsealed), max_capacity) catch _ { return false })
   true
 }
 

@@ -2,9 +2,9 @@
 // game has to be able to tell, so that it keeps the save.
 
 import bytes { Anywhere, Bytes }
-import crc
 import wheel { Wheel }
-import ./saving { fire_all }
+import ./support/checksum { with_checksum, without_checksum }
+import ./support/helpers { expect_damage_is_noticed, fire_all }
 
 type Earlier = wheat | hen
 type Later = wheat | hen | goat
@@ -51,35 +51,21 @@ test "a goat and its handle come through an earlier game that keeps unknown even
   expect fire_all(edit later, 20) == [(9, :goat)]
 }
 
-fn sealed(unsealed: [u8]) -> List<u8> { concat([unsealed, crc.crc32(0, unsealed).le_bytes()]) }
-
 test "too large and newer come before an event that can't be read" {
   var save = save_with_goat()
   expect Wheel<Earlier>.load(save, 9) fails :too_large
   save[4] = 3
-  expect Wheel<Earlier>.load(sealed(save[..save.size - 4]), 10) fails :newer
+  expect Wheel<Earlier>.load(with_checksum(without_checksum(save)), 10) fails :newer
 }
 
 test "a wrong checksum is damage, even if an event can't be read" {
-  var save = save_with_goat()
-  for at in 0..save.size {
-    expect Wheel<Earlier>.load(save[..at], 10) fails :damaged
-    for change in 1..=255 {
-      save[at] ^= u8(change)
-      expect Wheel<Earlier>.load(save, 10) fails :damaged
-      save[at] ^= u8(change)
-    }
-  }
-
-  for byte in 0..=255 {
-    expect Wheel<Earlier>.load(save + [u8(byte)], 10) fails :damaged
-  }
+  expect_damage_is_noticed<Earlier>(save_with_goat(), max_capacity: 10)
 }
 
 test "a byte after the last event is damage, even with the checksum repaired" {
   save = save_with_goat()
   for byte in 0..=255 {
-    lengthened = sealed(concat([save[..save.size - 4], [u8(byte)]]))
+    lengthened = with_checksum(concat([without_checksum(save), [u8(byte)]]))
     expect Wheel<Later>.load(lengthened, 10) fails :damaged
   }
 }
@@ -88,9 +74,9 @@ test "a save without its last event is damaged, or unreadable once the checksum 
   var timers = Wheel<Text>.new(10)
   timers.schedule_at(5, "wheat")
   save = timers.save()
-  cut = try save[..save.size - 4].strip_suffix(bytes.encode<Text>("wheat"))
+  cut = try without_checksum(save).strip_suffix(bytes.encode<Text>("wheat"))
   expect Wheel<Text>.load(cut, 10) fails :damaged
-  expect Wheel<Text>.load(sealed(cut), 10) fails :unreadable_event
+  expect Wheel<Text>.load(with_checksum(cut), 10) fails :unreadable_event
 }
 
 // This version's cases have the same names, and hold more.

@@ -2,13 +2,7 @@
 
 import bytes { Anywhere, Bytes }
 import wheel { BadSave, Handle, Wheel }
-
-// Fires all that's due by `until`, and lists each event after the tick that it fired on.
-pub fn fire_all<T: Owned>(edit timers: Wheel<T>, until: Int) -> List<(Int, T)> {
-  var fired = List<(Int, T)>()
-  while timers.fire_next(until) is some(event) { fired.push((timers.now, event)) }
-  fired
-}
+import ./support/helpers { expect_damage_is_noticed, fire_all }
 
 fn reloaded<T: Owned + Bytes<Anywhere>>(timers: Wheel<T>) -> Wheel<T> {
   Wheel<T>.load(timers.save())
@@ -142,17 +136,7 @@ test "a save after a failed firing has the timer which that firing added" {
 }
 
 test "a save that's cut short, lengthened or changed in any one byte is damaged" {
-  var save = small_farm().0
-  for at in 0..save.size {
-    expect Wheel<Text>.load(save[..at]) fails :damaged
-    for change in 1..=255 {
-      save[at] ^= u8(change)
-      expect Wheel<Text>.load(save) fails :damaged
-      save[at] ^= u8(change)
-    }
-  }
-
-  for byte in 0..=255 { expect Wheel<Text>.load(save + [u8(byte)]) fails :damaged }
+  expect_damage_is_noticed<Text>(small_farm().0, max_capacity: Int.max_value())
 }
 
 test "a save is too large only if its capacity is above the limit" {

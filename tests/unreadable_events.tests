@@ -5,7 +5,7 @@ import bytes { Bytes }
 import format
 import json
 import wheel { Handle, UnreadableEvent, Wheel }
-import ./saving { fire_all }
+import ./support/helpers { fire_all }
 
 type Event =
   | wheat
