@@ -1,10 +1,11 @@
 // Times scheduling and cancelling beside a few other timers, and beside a thousand times as many.
 // They're all due on one tick, so the lists are as long as they can be.
 //
-// It exits with 1 if the crowd makes a call much slower. Walking a list or searching the records
+// It fails if the crowd makes a call much slower. Walking a list or searching the records
 // would make it hundreds of times slower, and cache misses only a few times.
 
 import wheel { Handle, Wheel }
+import ../tests/support/rules { check }
 
 const few = 1000
 const many = 1000 * few
@@ -49,7 +50,7 @@ fn time_round(crowd: Crowd, age: Age, timer_count: wheel.Capacity) -> Duration {
 
     start = Clock.monotonic()
     for n in first..first + batch_size {
-      if timers.cancel(handles[n % timer_count]) is none { panic("a timer was lost") }
+      check(timers.cancel(handles[n % timer_count]) is not none, "no timer is lost")
     }
 
     for n in first..first + batch_size {
@@ -62,19 +63,15 @@ fn time_round(crowd: Crowd, age: Age, timer_count: wheel.Capacity) -> Duration {
   quickest
 }
 
-fn main() -> u8 {
+fn main() {
   for crowd in Crowd.all {
     for age in Age.all {
       (beside_few, beside_many) = (time_round(crowd, age, few), time_round(crowd, age, many))
       Console.print("{crowd.name}, {age.name}: {beside_few} beside a few, {beside_many} in a crowd")
 
       // The clock may not be fine enough to time the small round.
-      if beside_many > max(beside_few, 2us) * slowdown_limit {
-        Log.line("scheduling or cancelling gets slower as more timers wait")
-        return 1
-      }
+      limit = max(beside_few, 2us) * slowdown_limit
+      check(beside_many <= limit, "scheduling and cancelling keep their speed as more timers wait")
     }
   }
-
-  0
 }

@@ -7,6 +7,7 @@ import bytes { Bytes }
 import unix { Process }
 import wheel { Wheel }
 import ../tests/support/checksum { with_checksum, without_checksum }
+import ../tests/support/rules { Broken, check }
 
 data Plot { soil: [Int; 512]? }
 type Plots = List<Plot> where it.size <= 1000
@@ -15,12 +16,6 @@ data Survey is Bytes { plots: Plots }
 // With no soil, these have the same bytes as a survey's, and take little memory to forge.
 data ForgedPlot { soil: Int? }
 data ForgedSurvey is Bytes { plots: List<ForgedPlot> }
-
-data Broken { rule: Text }
-
-fn check(holds: Bool, rule: Str) {
-  if not holds { fail Broken { rule } }
-}
 
 // Saves one empty survey, edits it to have this many plots, and repairs the checksum.
 fn edited_save(plot_count: Int) -> List<u8> {

@@ -1,10 +1,11 @@
 // Runs a made-up farm of a million timers through fifty million events, and says how long it took.
 // A tick is a second, and the game advances a minute in each frame. The wheel is always full.
 //
-// It exits with 1 unless every timer that wasn't cancelled fired once, on its due tick.
+// It fails unless every timer that wasn't cancelled fired once, on its due tick.
 
 import random
 import wheel { Handle, Wheel }
+import ../tests/support/rules { check }
 
 const plot_count = 600_000
 const hen_count = 300_000
@@ -73,7 +74,7 @@ fn Farm.run_frame(edit self, edit timers: Wheel<Event>) {
   timers.advance_to(timers.now + minute, (edit lent, event) => @fire(edit lent, event))
 }
 
-fn main() -> u8 {
+fn main() {
   var timers = Wheel<Event>.new(plot_count + hen_count + tree_count)
   var farm = Farm { rng: random.new(1) }
   for plot in 0..plot_count {
@@ -102,7 +103,6 @@ fn main() -> u8 {
     farm.balance = farm.balance -% fingerprint(event, timers.now)
   }
 
-  if left == timers.capacity() and farm.balance == 0 { return 0 }
-  Log.line("a timer was lost, or fired twice or on the wrong tick")
-  1
+  check(left == timers.capacity(), "each thing has one timer left")
+  check(farm.balance == 0, "each timer that isn't cancelled fires once, on its due tick")
 }

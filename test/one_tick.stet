@@ -1,13 +1,14 @@
 // The wheel's worst case: a million timers are due on the very last tick, so they share a slot in
 // every wheel and cascade through all of them. A third are cancelled from that slot first.
 //
-// It exits with 1 unless exactly the others fire, each once and on that tick.
+// It fails unless exactly the others fire, each once and on that tick.
 
 import wheel { Wheel }
+import ../tests/support/rules { check }
 
 const timer_count = 1_000_000
 
-fn main() -> u8 {
+fn main() {
   due = Int.max_value()
   var timers = Wheel<Int>.new(timer_count), firings = List.filled(timer_count, 0)
 
@@ -23,7 +24,7 @@ fn main() -> u8 {
   Console.print("six cascades took {firing_start - cascade_start}")
   Console.print("firing took {Clock.monotonic() - firing_start}")
 
-  if not is_early and firings == List.filled_by(timer_count, n => Int(n % 3 != 0)) { return 0 }
-  Log.line("a timer was lost, or fired early, twice or after it was cancelled")
-  1
+  check(not is_early, "no timer fires early")
+  expected = List.filled_by(timer_count, n => Int(n % 3 != 0))
+  check(firings == expected, "each timer fires once, unless it's cancelled")
 }

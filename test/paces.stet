@@ -1,9 +1,10 @@
 // Runs the farm of bench/farm.stet at both of its paces, beside a plain list of each thing's due
-// tick. It panics if the wheel ever disagrees with that list.
+// tick. It fails if the wheel ever disagrees with that list.
 
 import random
 import wheel { Handle, Wheel }
 import ../bench/farm { Pace, crop_count, firings_per_cancel, hen_count, kind_of, thing_count }
+import ../tests/support/rules { check }
 
 // This is over two hours, so every crop is replaced.
 const firing_count = 8_000_000
@@ -18,15 +19,15 @@ fn Farm.schedule(edit self, edit timers: Wheel<Int>, thing: Int) -> Handle {
 
 // Checks that a timer is firing on its due tick, and that it can't do so again.
 fn Farm.check_firing(edit self, timers: Wheel<Int>, thing: Int) {
-  if replace(edit @dues[thing], -1) != timers.now { panic("a timer fired on the wrong tick") }
+  check(replace(edit @dues[thing], -1) == timers.now, "a timer fires once, on its due tick")
 }
 
 fn Farm.restart(edit self, edit timers: Wheel<Int>, thing: Int) {
   handle = @handles[thing]
-  if timers.due_tick(handle) != @dues[thing] { panic("a timer has the wrong due tick") }
-  if timers.cancel(handle) != thing { panic("a cancel returned the wrong event") }
+  check(timers.due_tick(handle) == @dues[thing], "a timer keeps its due tick")
+  check(timers.cancel(handle) == thing, "a cancel returns its timer's event")
   @handles[thing] = @schedule(edit timers, thing)
-  if timers.cancel(handle) is not none { panic("an old handle cancelled a timer") }
+  check(timers.cancel(handle) is none, "an old handle cancels nothing")
 }
 
 fn run(pace: Pace) {
@@ -46,7 +47,7 @@ fn run(pace: Pace) {
   }
 
   timers.advance_to(Int.max_value(), (edit lent, thing) => farm.check_firing(lent, thing))
-  if farm.dues.any(due => due != -1) { panic("a timer never fired") }
+  check(farm.dues.all(due => due == -1), "every timer fires")
 }
 
 fn main() {

@@ -7,6 +7,7 @@ import bytes { Bytes }
 import random
 import wheel { Handle, Wheel }
 import ../tests/support/checksum { checksum_of }
+import ../tests/support/rules { check }
 
 const thing_count = 1_000_000
 const firing_count = 10_000_000
@@ -19,12 +20,6 @@ table Kind | longest: Int {
 }
 
 data Event is Bytes { kind: Kind, number: u32 }
-
-data Broken { rule: Text }
-
-fn check(holds: Bool, rule: Str) {
-  if not holds { fail Broken { rule } }
-}
 
 type Farm { timers: Wheel<Event>, rng: random.Rng }
 

@@ -5,16 +5,11 @@
 
 import bytes { Bytes }
 import wheel { Wheel }
+import ../tests/support/rules { check }
 
 type Kind = crop | hen | tree
 
 data Event is Bytes { kind: Kind, number: u32 }
-
-data Broken { rule: Text }
-
-fn check(holds: Bool, rule: Str) {
-  if not holds { fail Broken { rule } }
-}
 
 fn save_an_old_farm(firing_count: Int) {
   var timers = Wheel<Event>.new(1_000_000)
