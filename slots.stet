@@ -48,6 +48,12 @@ pub inline fn slot_for(due: Tick, delay: Tick) -> Slot {
   if delay < slots_per_wheel { fine } else { coarse }
 }
 
+// Returns the digit of the first slot that the clock will get to in a wheel. The clock's own slot
+// has cascaded if it's a coarse one, so what's in that now is a whole turn away.
+pub fn upcoming_digit(now: Tick, level: Level) -> Digit {
+  (digit_of(now, level) + min(level, 1)) % slots_per_wheel
+}
+
 // Whether a timer may wait in a slot, because the clock next gets there in the turn that it's due
 // in. That can be true in several wheels, since a timer stays where it is as its delay shrinks.
 pub fn may_wait_in(slot: Slot, due: Tick, now: Tick) -> Bool {
@@ -84,39 +90,7 @@ pub fn lane_for(index: u32) -> Lane { Int((index *% 0x9e37_79b9) >> (32 - lane_b
 
 pub fn list_at(place: Place, lane: Lane) -> ListNumber { place * lane_count + lane }
 
-// Returns how many slots the clock has to pass to get to one. In a coarse wheel it has emptied the
-// slot that it's in, so that one is a whole turn away.
-spec fn steps_to(slot: Slot, now: Tick) -> Size {
-  level = slot / slots_per_wheel
-  steps = (slot - slot_at(now, level)).floor_mod(slots_per_wheel)
-  if steps == 0 and level > 0 { slots_per_wheel } else { steps }
-}
-
-// A timer's slot never comes due after the timer does. In the finest wheel they're due together.
-pub proof fn slots_are_never_late(due: Tick, now: Tick) {
-  require now <= due
-
-  spec slot = slot_for(due, due - now)
-  spec start = start_of(slot / slots_per_wheel, now, steps_to(slot, now))
-
-  claim now <= start <= due
-  claim if slot < slots_per_wheel { start == due }
-}
-
-// A cascade moves a timer to a finer wheel, so no timer cascades more than six times.
-pub proof fn cascades_go_down(due: Tick, now: Tick) {
-  require now <= due, slot_for(due, due - now) >= slots_per_wheel
-
-  spec slot = slot_for(due, due - now)
-  spec start = start_of(slot / slots_per_wheel, now, steps_to(slot, now))
-
-  claim slot_for(due, due - start) / slots_per_wheel < slot / slots_per_wheel
-
-  spec level = slot / slots_per_wheel
-  slots_are_never_late(due, now)
-  prove due - start < 1 << (level * digit_bits) by { cases level }
-  prove level_for(due - start) < level
-}
+// The rest of this file is only for proofs, which say when the clock gets to a slot by `arrival`.
 
 // Returns the first tick of the slot that a tick falls in.
 pub spec fn rounded_down(tick: Int, level: Level) -> Int {
@@ -169,11 +143,21 @@ pub proof fn arrives_in_time(due: Tick, now: Tick, pending: Int) {
   require now <= due, level_for(due - now) < pending
 
   spec level = level_for(due - now)
+  spec start = arrival(slot_at(due, level), now, pending)
 
-  claim arrival(slot_at(due, level), now, pending) == rounded_down(due, level) by {
+  claim start == rounded_down(due, level) by {
     level_reaches(due - now)
     unfold arrival(slot_at(due, level), now, pending)
   }
+
+  // The slot never comes due after the timer does. In the finest wheel they're due together.
+  claim now <= start <= due
+  claim if level == 0 { start == due }
+
+  // A cascade moves the timer to a finer wheel, so no timer cascades more than six times.
+  claim if level > 0 { level_for(due - start) < level }
+
+  is_due_within(due, level)
 }
 
 // The test that loading makes of a timer's slot is just the rule that every wheel keeps.
@@ -209,12 +193,6 @@ pub proof fn starts_a_slot(tick: Tick, level: Level) {
   claim every finer in 0..level {
     if rounded_down(tick, level) == tick { digit_of(tick, finer) == 0 }
   }
-}
-
-// Returns the digit of the first slot that the clock will get to in a wheel. The clock's own slot
-// has cascaded if it's a coarse one, so what's in that now is a whole turn away.
-pub fn upcoming_digit(now: Tick, level: Level) -> Digit {
-  (digit_of(now, level) + min(level, 1)) % slots_per_wheel
 }
 
 // The clock gets to a wheel's slots in order, starting with its upcoming digit.
