@@ -2,6 +2,7 @@
 
 import ./wheel { Handle, Wheel }
 
+// Each call that changes a wheel, apart from an advance, which takes a closure.
 pub type Call = schedule_at(Int, Int) | schedule_after(Int, Int) | cancel(Handle) | fire_next(Int)
 
 // Once a timer has stopped waiting, for any reason, its handle cancels nothing, whatever calls came
@@ -26,27 +27,30 @@ pub fn cancel_too_late(edit timers: Wheel<Int>, due: Int, before: [Call], after:
   timers.cancel(handle)
 }
 
-fn make_call(edit timers: Wheel<Int>, call: Call) {
+// Returns the event of the timer that the call fired, if there was one.
+fn make_call(edit timers: Wheel<Int>, call: Call) -> ignorable Int? {
   match call {
-    :schedule_at(due, event) => _ = timers.schedule_at(due, event) catch _ { return }
-    :schedule_after(delay, event) => _ = timers.schedule_after(delay, event) catch _ { return }
+    :schedule_at(due, event) => _ = timers.schedule_at(due, event) catch _ { return none }
+    :schedule_after(delay, event) => _ = timers.schedule_after(delay, event) catch _ { return none }
     :cancel(handle) => timers.cancel(handle)
-    :fire_next(until) => _ = timers.fire_next(until)
+    :fire_next(until) => return timers.fire_next(until)
   }
+
+  none
 }
 
 // The laws below follow one timer, which is told from the others by its event.
 const watched = 0
 
-pub type OtherEvent = Int where it != watched
+// Any call that doesn't give a second timer that event.
+pub type OtherCall = Call where not schedules(it, watched)
+
+fn schedules(call: Call, event: Int) -> Bool {
+  call is :schedule_at(_, scheduled) | :schedule_after(_, scheduled) and scheduled == event
+}
 
 // Anything that a game can do to a wheel. An advance's firings take turns at its reactions.
-pub type Action =
-  | schedule_at(Int, OtherEvent)
-  | schedule_after(Int, OtherEvent)
-  | cancel(Handle)
-  | fire_next(Int)
-  | advance_to(Int, List<Reaction>)
+pub type Action = call(OtherCall) | advance_to(Int, List<Reaction>)
 
 // What a firing does. It can take any action, even another advance, and then it may fail.
 pub data Reaction { actions: List<Action>, is_failure: Bool }
@@ -91,13 +95,10 @@ fn Watch.take_actions(edit self, edit timers: Wheel<Int>, actions: [Action]) {
     invariant @due == old @due
 
     match action {
-      :schedule_at(due, event) => _ = timers.schedule_at(due, event) catch _ { continue }
-      :schedule_after(delay, event) => _ = timers.schedule_after(delay, event) catch _ { continue }
-      :cancel(handle) => {
-        if handle == @handle and @fired_at.is_empty() { @is_cancelled = true }
-        timers.cancel(handle)
+      :call(call) => {
+        if call == :cancel(@handle) and @fired_at.is_empty() { @is_cancelled = true }
+        if make_call(edit timers, call) is some(event) { @see_firing(timers, event) }
       }
-      :fire_next(until) => if timers.fire_next(until) is some(event) { @see_firing(timers, event) }
       :advance_to(until, reactions) => @advance(edit timers, until, reactions)
     }
   }
