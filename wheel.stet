@@ -9,7 +9,7 @@ import bytes { Anywhere, Bytes }
 import ./calendar { Calendar, SavedCalendar, SavedTimer, has_read_few_links, look_at_timer }
 import ./envelope
 import ./record { Generation, Record, worn_out }
-import ./serials { SavedSerials, Serials }
+import ./serials { SavedSerials, Serial, Serials }
 import ./slots { short_delay }
 
 part wheel_saving
@@ -24,10 +24,14 @@ pub type Capacity = Int where 0 <= it <= 0xffff_ffff
 // Nothing ties a handle to its wheel, so use it only with the one that it came from.
 pub type Handle { code: Code }
 
-// This has the record's index in its low 32 bits, and its generation above them. If it's negative,
-// the record is worn out, and it's a serial number with its bits flipped. Games save these, so
-// their meaning can't change.
+// A handle's Form, packed into a number. Games save these, so their meaning can't change.
 type Code = Int where it < worn_out << 32
+
+// The two ways in which a handle names its timer. Most give the record's index and generation. Once
+// a record is worn out its generation stops changing, so its timers get serial numbers instead.
+type Form = by_generation(u32, Unworn) | by_serial(Serial)
+
+type Unworn = Generation where it < worn_out
 
 Handle is Equal
 
@@ -51,8 +55,19 @@ pub fn Handle.from_int(number: Int) -> Handle? {
   Handle { code: try Code.of(number) }
 }
 
-fn Handle.of(index: u32, generation: Generation) -> Handle {
-  Handle { code: (generation << 32) | Int(index) }
+// A code has the index in its low 32 bits and the generation above them, or else it's a serial
+// number with its bits flipped, which makes it negative.
+inline fn Handle.of(form: Form) -> Handle {
+  claim result.form() == form
+
+  match form {
+    :by_generation(index, generation) => Handle { code: (generation << 32) | Int(index) }
+    :by_serial(serial) => Handle { code: ~serial }
+  }
+}
+
+inline fn Handle.form(self) -> Form {
+  if @code < 0 { :by_serial(~@code) } else { :by_generation(u32.wrap(@code), @code >> 32) }
 }
 
 // Why a timer wasn't scheduled.
@@ -131,7 +146,7 @@ pub fn Wheel.schedule_at(edit self, due: Int, take event: T) -> ignorable Handle
   if due - @now >= short_delay or generation >= worn_out { return @schedule_unusual(due, event) }
   index = @calendar.add(@now, due, generation, event)
   @size += 1
-  Handle.of(index, generation)
+  Handle.of(:by_generation(index, generation))
 }
 
 // Schedules a timer that has a long delay, or whose record is wearing out. Without `inline`, the
@@ -145,9 +160,9 @@ inline fn Wheel.schedule_unusual(edit self, due: Tick, take event: T) -> Handle 
   @size += 1
 
   if generation < worn_out {
-    Handle.of(index, generation)
+    Handle.of(:by_generation(index, generation))
   } else {
-    Handle { code: ~@serials.issue(index) }
+    Handle.of(:by_serial(@serials.issue(index)))
   }
 }
 
@@ -200,10 +215,9 @@ pub fn Wheel.due_tick(self, handle: Handle) -> Tick? {
 
 // Returns the record of a handle's timer, if it's still waiting.
 inline fn Wheel.find(self, handle: Handle) -> u32? {
-  (index, generation) = if handle.code < 0 {
-    (try @serials.holder(~handle.code), worn_out)
-  } else {
-    (u32.wrap(handle.code), handle.code >> 32)
+  (index, generation) = match handle.form() {
+    :by_generation(index, generation) => (index, generation)
+    :by_serial(serial) => (try @serials.holder(serial), worn_out)
   }
 
   record = try @records().get(index)
@@ -353,17 +367,20 @@ fn Wheel.handle_of(self, index: u32) -> Handle {
 
   generation = @records()[index].stamp.generation()
   if generation < worn_out {
-    Handle.of(index, generation)
+    Handle.of(:by_generation(index, generation))
   } else {
-    Handle { code: ~@serials.latest_of(index) }
+    Handle.of(:by_serial(@serials.latest_of(index)))
   }
 }
 
 // Whether a handle has been used, so that no later timer can have it.
 pub spec fn Wheel.has_issued(self, handle: Handle) -> Bool {
-  if handle.code < 0 { return @serials.has_issued(~handle.code) }
-  @records().get(u32.wrap(handle.code)) is some(record)
-    and handle.code >> 32 <= record.stamp.generation()
+  match handle.form() {
+    :by_generation(index, generation) => {
+      @records().get(index) is some(record) and generation <= record.stamp.generation()
+    }
+    :by_serial(serial) => @serials.has_issued(serial)
+  }
 }
 
 // Whether a handle's timer has fired or been cancelled.
