@@ -142,20 +142,22 @@ pub fn Wheel.schedule_at(edit self, due: Int, take event: T) -> ignorable Handle
   if due < @now { fail :in_the_past }
   if @is_full() { fail :full }
 
+  // The second branch would be right for any timer, and the first is only there for speed. Each has
+  // its own copy of `add_timer`, and the compiler leaves the tests for coarse wheels, distant ticks
+  // and worn-out records out of the first. That saves bench/farm.stet 4% of its instructions.
   generation = @next_generation()
-  if due - @now >= short_delay or generation >= worn_out { return @schedule_unusual(due, event) }
-  index = @calendar.add(@now, due, generation, event)
-  @size += 1
-  Handle.of(:by_generation(index, generation))
+  if due - @now < short_delay and generation < worn_out {
+    @add_timer(due, generation, event)
+  } else {
+    @add_timer(due, min(generation, worn_out), event)
+  }
 }
 
-// Schedules a timer that has a long delay, or whose record is wearing out. Without `inline`, the
-// busy record of bench/unusual.stet takes a fifth longer.
-inline fn Wheel.schedule_unusual(edit self, due: Tick, take event: T) -> Handle {
-  proved require due >= @now, not @is_full()
+// Puts a timer in the first free record, counts it, and returns its handle.
+inline fn Wheel.add_timer(edit self, due: Tick, generation: Generation, take event: T) -> Handle {
+  proved require due >= @now, not @is_full(), generation == min(@next_generation(), worn_out)
   claim @has_added(old self, result, due, event)
 
-  generation = min(@next_generation(), worn_out)
   index = @calendar.add(@now, due, generation, event)
   @size += 1
 
