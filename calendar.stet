@@ -184,7 +184,7 @@ pub inline fn Calendar.fire_next(edit self, edit now: Tick, until: Tick) -> T? {
   claim terminates
   claim @is_ready(now) and old now <= now <= until
   claim if result is some(event) {
-    @has_freed(old self, @lists.first_free, event) and @dues[@lists.first_free] == now
+    @has_freed(old self, @last_fired(), event) and @dues[@last_fired()] == now
   } else {
     now == until and @has_same_timers(old self) and @are_due_after(until)
   }
@@ -195,9 +195,7 @@ pub inline fn Calendar.fire_next(edit self, edit now: Tick, until: Tick) -> T? {
 
     spec before = self
     proof takes_turns(@turns)
-    turn = @turns.trailing_zeros()
-    lane = turn % lane_count
-    other_turns = (@turns & (@turns - 1)) >> (turn & lane_count)
+    (lane, other_turns) = take_first_turn(@turns)
     list = list_at(this_round, lane)
     if @lists.first(list) == no_record {
       @turns = other_turns  // The rest of this lane was cancelled.
@@ -226,6 +224,18 @@ pub inline fn Calendar.fire_next(edit self, edit now: Tick, until: Tick) -> T? {
   proof waits_quietly(self, now, until)
   now = until
   none
+}
+
+// Returns the lane whose turn comes first, and the turns that are left after it.
+inline fn take_first_turn(turns: u64) -> (Lane, u64) {
+  turn = turns.trailing_zeros()
+  without_lowest_bit = turns & (turns - 1)
+
+  // If this pass has no turns left, the turn is in the next pass, whose bits then move down to take
+  // its place. `lane_count` is a power of two, so this is `lane_count` then and 0 otherwise, with
+  // no branch to mispredict at the end of each pass.
+  shift = turn & lane_count
+  (turn % lane_count, without_lowest_bit >> shift)
 }
 
 // Moves the clock to the next tick that has a timer to fire, and starts a round there. Returns
@@ -410,6 +420,10 @@ pub spec fn Calendar.is_ready(self, now: Tick) -> Bool {
 pub spec fn Calendar.is_waiting(self, index: Int) -> Bool {
   0 <= index < @lists.records.size and @lists.records[index].event is not none
 }
+
+// The record whose timer `fire_next` has just returned. A freed record goes to the front of the
+// free list, so the proofs can find it there, and `fire_next` needn't return it too.
+pub spec fn Calendar.last_fired(self) -> u32 { @lists.first_free }
 
 pub spec fn Calendar.are_due_after(self, tick: Int) -> Bool {
   every index in 0..@dues.size {

@@ -290,7 +290,7 @@ pub fn Wheel.fire_next(edit self, until: Int) -> T? {
   event = try @calendar.fire_next(edit @now, until)
   @size -= 1
 
-  spec index = @calendar.lists.first_free
+  spec index = @calendar.last_fired()
   spec fired = (old self).handle_of(index)
   prove (old self).find(fired) == index
   prove every other: Handle {

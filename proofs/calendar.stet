@@ -282,9 +282,8 @@ proof fn lanes_are_empty<T: Owned>(calendar: Calendar<T>, slot: Slot) {
 proof fn takes_turns(turns: u64) {
   require 0 < turns < 1 << (2 * lane_count)
 
-  spec turn = turns.trailing_zeros()
-  spec lane = turn % lane_count
-  spec rest = (turns & (turns - 1)) >> (turn & lane_count)
+  spec lane = take_first_turn(turns).0
+  spec rest = take_first_turn(turns).1
   spec again = rest | (u64(1) << (lane_count + lane))
 
   claim has_turn(turns, lane) and rest < turns
