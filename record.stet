@@ -67,7 +67,12 @@ pub inline fn Stamp.set(edit self, due: Tick, is_distant: Bool, generation: Gene
   @bytes.store_le16(4, u16(bits >> 32))
 }
 
-pub fn Stamp.generation(self) -> Generation { @bytes.load_le32(2) >> (generation_shift - 16) }
+// The generation straddles the stamp's first four bytes and its last two. One read of the last four
+// gets all of it, with no bits above it to mask. That read skips some bits, so the shift is less.
+pub fn Stamp.generation(self) -> Generation {
+  skipped_bytes = @bytes.size - 4
+  @bytes.load_le32(skipped_bytes) >> (generation_shift - 8 * skipped_bytes)
+}
 
 pub fn Stamp.is_distant(self) -> Bool { (@bytes.load_le32(0) >> due_bits) & 1 != 0 }
 

@@ -48,10 +48,13 @@ pub inline fn slot_for(due: Tick, delay: Tick) -> Slot {
   if delay < slots_per_wheel { fine } else { coarse }
 }
 
-// Returns the digit of the first slot that the clock will get to in a wheel. The clock's own slot
-// has cascaded if it's a coarse one, so what's in that now is a whole turn away.
+// Returns how far a wheel's upcoming slot, which the clock gets to first, is from the clock's own.
+// In the finest wheel it's that very slot, since a timer can be due now. In a coarse wheel the
+// clock's slot has already cascaded, so it's the next, and what's in the clock's is a turn away.
+pub fn steps_to_upcoming(level: Level) -> Size { min(level, 1) }
+
 pub fn upcoming_digit(now: Tick, level: Level) -> Digit {
-  (digit_of(now, level) + min(level, 1)) % slots_per_wheel
+  (digit_of(now, level) + steps_to_upcoming(level)) % slots_per_wheel
 }
 
 // Whether a timer may wait in a slot, because the clock next gets there in the turn that it's due
@@ -59,7 +62,7 @@ pub fn upcoming_digit(now: Tick, level: Level) -> Digit {
 pub fn may_wait_in(slot: Slot, due: Tick, now: Tick) -> Bool {
   level = slot / slots_per_wheel
   steps = (due >> (level * digit_bits)) - (now >> (level * digit_bits))
-  slot == slot_at(due, level) and 0 <= steps - min(level, 1) < slots_per_wheel
+  slot == slot_at(due, level) and 0 <= steps - steps_to_upcoming(level) < slots_per_wheel
 }
 
 // Returns the first tick of the slot that's `steps` slots after the clock's, in one wheel.
@@ -201,7 +204,8 @@ pub proof fn arrives_in_order(slot: Slot, now: Tick) {
   spec shift = level * digit_bits
   spec steps = (slot % slots_per_wheel - upcoming_digit(now, level)).floor_mod(slots_per_wheel)
 
-  claim arrival(slot, now, wheel_count) == ((now >> shift) + steps + min(level, 1)) << shift by {
+  claim arrival(slot, now, wheel_count)
+      == ((now >> shift) + steps + steps_to_upcoming(level)) << shift by {
     cases level
   }
 }

@@ -4,7 +4,7 @@
 import ./slot_set { SlotSet }
 import ./slots {
   Level, Slot, Tick, arrival, arrives_in_order, arrives_later, arrives_now, digit_bits, slot_at,
-  slot_count, slots_per_wheel, start_of, upcoming_digit, wheel_count,
+  slot_count, slots_per_wheel, start_of, steps_to_upcoming, upcoming_digit, wheel_count,
 }
 
 pub type Stops {
@@ -114,7 +114,7 @@ inline fn Stops.first_in(self, level: Level, now: Tick) -> Tick? {
     arrives_in_order(slot, now)
   }
 
-  start_of(level, now, steps + min(level, 1))
+  start_of(level, now, steps_to_upcoming(level) + steps)
 }
 
 // Whether every stop lies between `quiet_until` and the last tick.
