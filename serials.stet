@@ -32,7 +32,8 @@ pub fn Serials.new(last_index: u32) -> Serials {
   }
 }
 
-// Gives a record a new number, in place of its last one.
+// Gives a record a new number, in place of its last one. It panics if the record has used up its
+// block and there's no spare, since a repeated number would let an old handle cancel a new timer.
 pub fn Serials.issue(edit self, index: u32) -> Serial {
   claim not (old self).has_issued(result) and @has_issued(result) and @holder(result) == index
   claim every other: Serial {
@@ -48,8 +49,11 @@ pub fn Serials.issue(edit self, index: u32) -> Serial {
     if (old self).is_numbered(other) { @is_numbered(other) }
   }
 
-  var serial = max(@latest[index], Int(index) << @block_bits) + 1
+  // Only the last spare block can end at the largest Int.
+  last = max(@latest[index], Int(index) << @block_bits)
+  var serial = last.checked_add(1) else panic("the timing wheel has run out of handles")
   if @owner(serial) != index {
+    if @spares_taken == @spare_owners.size { panic("the timing wheel has run out of handles") }
     serial = (@latest.size + @spares_taken) << @block_bits
     @spare_owners[@spares_taken] = index
     @spares_taken += 1
