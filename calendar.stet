@@ -97,10 +97,7 @@ inline fn Calendar.fill_record(
   if is_distant { @distant_dues[index] = due }
   @lists.stamp(index, due, is_distant, generation)
   @dues = proof_only(@dues.with_item_at(index, due))
-  proof {
-    look_at_home(old @lists, index)
-    stays_sound(old self, self, now, wheel_count)
-  }
+  proof stays_sound(old self, self, now, wheel_count)
 
   index
 }

@@ -203,7 +203,6 @@ pub inline fn Lists.acquire(edit self, take event: T) -> u32 {
 
   index = @first_free
   proof {
-    look_at_head(@model, free_list)
     look_at_record(@model, index)
     removing_is_sound(@model, index)
   }

@@ -148,10 +148,7 @@ pub proof fn arrives_in_time(due: Tick, now: Tick, pending: Int) {
   spec level = level_for(due - now)
   spec start = arrival(slot_at(due, level), now, pending)
 
-  claim start == rounded_down(due, level) by {
-    level_reaches(due - now)
-    unfold arrival(slot_at(due, level), now, pending)
-  }
+  claim start == rounded_down(due, level) by { level_reaches(due - now) }
 
   // The slot never comes due after the timer does. In the finest wheel they're due together.
   claim now <= start <= due

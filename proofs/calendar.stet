@@ -155,11 +155,7 @@ proof fn linking_is_sound<T: Owned>(
 
   claim after.is_sound(now, pending)
 
-  if place != this_round { is_due_within(before.dues[index], place / slots_per_wheel) }
-
-  prove list_at(place, lane_for(index)) / lane_count == place
-  prove after.is_placed(index, now, pending)
-  prove after.are_placed(now, pending) by { unfold before.are_placed(now, pending) }
+  prove after.are_placed(now, pending)
 }
 
 // Once every turn has been taken, the clock can move as far as it likes without passing a stop.
