@@ -5,7 +5,11 @@ import crc
 
 const checksum_size = 4
 
-pub fn without_checksum(save: [u8]) -> [u8] { save[..save.size - checksum_size] }
+pub fn without_checksum(save: [u8]) -> [u8] {
+  require save.size >= checksum_size
+
+  save[..save.size - checksum_size]
+}
 
 pub fn with_checksum(unsealed: [u8]) -> List<u8> {
   concat([unsealed, crc.crc32(0, unsealed).le_bytes()])
